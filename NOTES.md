@@ -1,0 +1,19 @@
+# Notes
+
+## Open questions about the spec
+- **Must "adjacent" summaries touch?** Taken as no. A summary spans its first sample to its last, and
+  a join treats the stretch between two summaries as one pass would: covered if it's within the
+  allowed silence, and uncovered if not. So a summary that belongs between two that were already
+  joined is refused as an overlap.
+- **Do spans that share only an instant overlap?** Taken as no, since no time is counted twice.
+- **Is any part of a long gap covered?** Taken as no: not even its first stretch, up to the allowed
+  silence. A gap of exactly the allowed silence is covered.
+- **Does time below the baseline take away from the area above it?** Taken as no. It adds nothing.
+
+## Rules that must always hold
+1. A level counts by how long it lasted, and not by how often it was reported.
+2. Joining the summaries of neighboring spans gives exactly what one pass would have given.
+3. A gap longer than the allowed silence adds no covered time and no area.
+4. No time is counted twice: summaries that overlap are refused, and so is a sample from the past.
+5. The area above the baseline counts only what's above it, and a dip never takes any away.
+6. A sample that's refused changes nothing.
