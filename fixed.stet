@@ -1,0 +1,29 @@
+// Levels and areas as fixed-point numbers that are never rounded.
+//
+// Every finite F64 is a whole multiple of 2^-1074, so this package counts in units of that size.
+// Sums of them are exact, which is why it makes no difference where a series is cut and joined.
+import big { Integer }
+
+const fraction_bits = 1074
+
+pub fn from_int(number: Int) -> Integer { Integer.from_int(number).shl(fraction_bits) }
+
+// Returns none for an infinity or NaN.
+pub fn from_float(number: F64) -> Integer? {
+  if not number.is_finite() { return none }
+
+  // A subnormal's stored digits already count units. Any other F64 has a hidden leading 1, and
+  // each exponent after the first doubles it.
+  exponent = Int((number.bits() >> 52) & 0x7ff)
+  stored = Int(number.bits() & 0xf_ffff_ffff_ffff)
+  digits = if exponent == 0 { stored } else { stored + (1 << 52) }
+  Integer.from_int(if number < 0.0 { -digits } else { digits }).shl(max(exponent - 1, 0))
+}
+
+// Returns the F64 nearest to units / divisor. As in float arithmetic, that's an infinity if the
+// quotient is beyond an F64's range.
+pub fn to_float(units: Integer, divisor: Int = 1) -> F64 {
+  require divisor > 0
+
+  units.divide_to_float(from_int(divisor)) else (F64(units.sign()) * F64.infinity())
+}

@@ -1,0 +1,24 @@
+test "every finite float comes back as it was" (bits: u64, number: F64) {
+  for float in [F64.from_bits(bits), number] {
+    expect from_float(float).map(units => to_float(units))
+      == if float.is_finite() { some(float) } else { none }
+  }
+}
+
+test "the floats at the ends of each range come back as they were" {
+  smallest = F64.from_bits(1)
+  normal = F64.smallest_normal()
+  float = each(1.0, -1.0) * each(0.0, smallest, normal - smallest, normal, 0.1, F64.max_value())
+  expect from_float(float).map(units => to_float(units)) == float
+}
+
+test "a whole number is the same as an Int and as a float" (number: i32) {
+  expect from_float(F64(number)) == from_int(number)
+}
+
+expect from_float(F64.from_bits(1)) == Integer.from_int(1)
+expect from_float(F64.nan()) is none
+expect from_float(-F64.infinity()) is none
+expect to_float(from_int(1), 3) == 1.0 / 3.0
+expect to_float(from_int(-1).shl(1024)) == -F64.infinity()
+expect to_float(from_int(1).shl(1024), 2) == 2.0.powi(1023)
