@@ -21,6 +21,7 @@ pub data Span { start: Moment, end: Moment }
 
 pub data OutOfOrder { at: Moment, latest: Moment }
 pub data NotFinite { at: Moment }
+pub type JoinError = different_settings | overlap(Span, Span)
 
 OutOfOrder is Shown {
   fn text(self) -> Text { "{@at} is before the latest sample, at {@latest}" }
@@ -30,10 +31,21 @@ NotFinite is Shown {
   fn text(self) -> Text { "the level at {@at} isn't a finite number" }
 }
 
+JoinError is Shown {
+  fn text(self) -> Text {
+    match self {
+      :different_settings => "the summaries were made with different settings"
+      :overlap(a, b) => "the span from {a.start} to {a.end} overlaps {b.start} to {b.end}"
+    }
+  }
+}
+
 data Sample { at: Moment, level: Integer }
 
 // The only samples that a summary keeps. They're the same one if it has had only one.
 data Ends { first: Sample, last: Sample }
+
+fn Ends.span(self) -> Span { Span { start: @first.at, end: @last.at } }
 
 // A series of samples, reduced to its totals and its two ends.
 pub type Summary { pub readonly settings: Settings, ends: Ends?, pub readonly totals: Totals }
@@ -45,10 +57,7 @@ pub fn Summary.new(settings: Settings = Settings {}) -> Summary {
 }
 
 // Returns none if there have been no samples.
-pub fn Summary.span(self) -> Span? {
-  ends = try @ends
-  Span { start: ends.first.at, end: ends.last.at }
-}
+pub fn Summary.span(self) -> Span? { @ends.map(ends => ends.span()) }
 
 // Records that the level was this at that time. Samples go in order of time. Several may share an
 // instant, and then the level goes on from the last of them.
@@ -71,6 +80,27 @@ fn Summary.add_sample(edit self, take sample: Sample) fails OutOfOrder {
   if sample.at < ends.last.at { fail OutOfOrder { at: sample.at, latest: ends.last.at } }
   @totals = @totals.plus(@settings.totals_between(ends.last, sample))
   ends.last = sample
+}
+
+// Returns the summary that one pass over the samples of both would have made. That includes the
+// stretch between the two, unless it's longer than the allowed silence.
+//
+// Either may be the earlier one, and their spans may share an instant. If both lie wholly in the
+// same instant, this one's samples come first.
+pub fn Summary.join(self, other: Summary) -> Summary fails JoinError {
+  if @settings != other.settings { fail :different_settings }
+  ours = @ends else return other
+  theirs = other.ends else return self
+
+  (earlier, later) = if ours.last.at <= theirs.first.at { (ours, theirs) } else { (theirs, ours) }
+  if earlier.last.at > later.first.at { fail :overlap(ours.span(), theirs.span()) }
+
+  between = @settings.totals_between(earlier.last, later.first)
+  Summary {
+    ..self,
+    ends: Ends { first: earlier.first, last: later.last },
+    totals: @totals.plus(between).plus(other.totals),
+  }
 }
 
 fn Settings.totals_between(self, from: Sample, to: Sample) -> Totals {
