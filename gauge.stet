@@ -4,14 +4,19 @@ pub module
 
 import big { Integer }
 import ./fixed
+import ./segment { Segment }
 import ./totals as accumulated
 
 pub type Totals = accumulated.Totals
 pub type TimeUnit = accumulated.TimeUnit
 
+// Between two samples, a level either stays as it was or moves in a straight line to the next.
+pub type Shape = held | sloping
+
 pub type Silence = Duration where it >= 0s
 
 pub data Settings {
+  shape: Shape = :held,
   // A longer gap between two samples is uncovered from end to end. With none, no gap is too long.
   max_silence: Silence? = none,
 }
@@ -106,5 +111,10 @@ pub fn Summary.join(self, other: Summary) -> Summary fails JoinError {
 fn Settings.totals_between(self, from: Sample, to: Sample) -> Totals {
   gap = to.at - from.at
   if @max_silence is some(limit) and gap > limit { return Totals.zero() }
-  Totals.of_segment(from.level, gap)
+  final_level = match @shape {
+    :held => from.level
+    :sloping => to.level
+  }
+
+  Totals.of_segment(Segment { from: from.level, to: final_level, length: gap })
 }
