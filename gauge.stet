@@ -14,11 +14,14 @@ pub type TimeUnit = accumulated.TimeUnit
 pub type Shape = held | sloping
 
 pub type Silence = Duration where it >= 0s
+pub type Baseline = F64 where it.is_finite()
 
 pub data Settings {
   shape: Shape = :held,
   // A longer gap between two samples is uncovered from end to end. With none, no gap is too long.
   max_silence: Silence? = none,
+  // The level that Totals.area_above measures from.
+  baseline: Baseline = 0.0,
 }
 
 // The times of a summary's first and last samples.
@@ -45,6 +48,9 @@ JoinError is Shown {
   }
 }
 
+// Settings, with the baseline converted once to fixed point.
+data Rules { shape: Shape, max_silence: Silence?, baseline: Integer }
+
 data Sample { at: Moment, level: Integer }
 
 // The only samples that a summary keeps. They're the same one if it has had only one.
@@ -53,12 +59,19 @@ data Ends { first: Sample, last: Sample }
 fn Ends.span(self) -> Span { Span { start: @first.at, end: @last.at } }
 
 // A series of samples, reduced to its totals and its two ends.
-pub type Summary { pub readonly settings: Settings, ends: Ends?, pub readonly totals: Totals }
+pub type Summary { rules: Rules, ends: Ends?, pub readonly totals: Totals }
 
 pub Summary is Equal
 
 pub fn Summary.new(settings: Settings = Settings {}) -> Summary {
-  Summary { settings, ends: none, totals: Totals.zero() }
+  baseline = fixed.from_float(settings.baseline) else panic("a baseline is finite")
+  rules = Rules { shape: settings.shape, max_silence: settings.max_silence, baseline }
+  Summary { rules, ends: none, totals: Totals.zero() }
+}
+
+pub fn Summary.settings(self) -> Settings {
+  baseline = fixed.to_float(@rules.baseline)
+  Settings { shape: @rules.shape, max_silence: @rules.max_silence, baseline }
 }
 
 // Returns none if there have been no samples.
@@ -83,7 +96,7 @@ fn Summary.add_sample(edit self, take sample: Sample) fails OutOfOrder {
   }
 
   if sample.at < ends.last.at { fail OutOfOrder { at: sample.at, latest: ends.last.at } }
-  @totals = @totals.plus(@settings.totals_between(ends.last, sample))
+  @totals = @totals.plus(@rules.totals_between(ends.last, sample))
   ends.last = sample
 }
 
@@ -93,14 +106,14 @@ fn Summary.add_sample(edit self, take sample: Sample) fails OutOfOrder {
 // Either may be the earlier one, and their spans may share an instant. If both lie wholly in the
 // same instant, this one's samples come first.
 pub fn Summary.join(self, other: Summary) -> Summary fails JoinError {
-  if @settings != other.settings { fail :different_settings }
+  if @rules != other.rules { fail :different_settings }
   ours = @ends else return other
   theirs = other.ends else return self
 
   (earlier, later) = if ours.last.at <= theirs.first.at { (ours, theirs) } else { (theirs, ours) }
   if earlier.last.at > later.first.at { fail :overlap(ours.span(), theirs.span()) }
 
-  between = @settings.totals_between(earlier.last, later.first)
+  between = @rules.totals_between(earlier.last, later.first)
   Summary {
     ..self,
     ends: Ends { first: earlier.first, last: later.last },
@@ -108,7 +121,7 @@ pub fn Summary.join(self, other: Summary) -> Summary fails JoinError {
   }
 }
 
-fn Settings.totals_between(self, from: Sample, to: Sample) -> Totals {
+fn Rules.totals_between(self, from: Sample, to: Sample) -> Totals {
   gap = to.at - from.at
   if @max_silence is some(limit) and gap > limit { return Totals.zero() }
   final_level = match @shape {
@@ -116,5 +129,5 @@ fn Settings.totals_between(self, from: Sample, to: Sample) -> Totals {
     :sloping => to.level
   }
 
-  Totals.of_segment(Segment { from: from.level, to: final_level, length: gap })
+  Totals.of_segment(Segment { from: from.level, to: final_level, length: gap }, @baseline)
 }

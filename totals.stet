@@ -7,7 +7,11 @@ import ./segment { Segment }
 pub type TimeUnit = Duration where it > 0s
 
 // Areas are kept as segments give them, and rounded to an F64 only when they're read.
-pub type Totals { pub readonly covered: Duration, internal doubled_area: Integer }
+pub type Totals {
+  pub readonly covered: Duration,
+  internal doubled_area: Integer,
+  internal doubled_area_above: Integer,
+}
 
 pub Totals is Equal
 
@@ -21,16 +25,29 @@ pub fn Totals.average(self) -> F64? {
 // Returns the area beneath the levels, in which a negative level counts as negative.
 pub fn Totals.area(self, unit: TimeUnit = 1s) -> F64 { area_in(unit, @doubled_area) }
 
+// Returns the area between the baseline and the levels above it. Time below it takes nothing away.
+pub fn Totals.area_above(self, unit: TimeUnit = 1s) -> F64 { area_in(unit, @doubled_area_above) }
+
 fn area_in(unit: TimeUnit, doubled_area: Integer) -> F64 {
   fixed.to_float(doubled_area, 2 * unit.micros())
 }
 
-internal fn Totals.zero() -> Totals { Totals { covered: 0s, doubled_area: Integer.from_int(0) } }
+internal fn Totals.zero() -> Totals {
+  Totals { covered: 0s, doubled_area: Integer.from_int(0), doubled_area_above: Integer.from_int(0) }
+}
 
-internal fn Totals.of_segment(segment: Segment) -> Totals {
-  Totals { covered: segment.length, doubled_area: segment.doubled_area() }
+internal fn Totals.of_segment(segment: Segment, baseline: Integer) -> Totals {
+  Totals {
+    covered: segment.length,
+    doubled_area: segment.doubled_area(),
+    doubled_area_above: segment.doubled_area_above(baseline),
+  }
 }
 
 internal fn Totals.plus(self, other: Totals) -> Totals {
-  Totals { covered: @covered + other.covered, doubled_area: @doubled_area.add(other.doubled_area) }
+  Totals {
+    covered: @covered + other.covered,
+    doubled_area: @doubled_area.add(other.doubled_area),
+    doubled_area_above: @doubled_area_above.add(other.doubled_area_above),
+  }
 }
