@@ -100,6 +100,14 @@ fn Summary.add_sample(edit self, take sample: Sample) fails OutOfOrder {
   ends.last = sample
 }
 
+// Returns the totals with the last level held until `now`, or just the totals so far if that would
+// be longer than the allowed silence. Asking isn't a sample, so it doesn't end a silence.
+pub fn Summary.totals_until(self, now: Moment) -> Totals fails OutOfOrder {
+  ends = @ends else return @totals
+  if now < ends.last.at { fail OutOfOrder { at: now, latest: ends.last.at } }
+  @totals.plus(@rules.totals_between(ends.last, Sample { ..ends.last, at: now }))
+}
+
 // Returns the summary that one pass over the samples of both would have made. That includes the
 // stretch between the two, unless it's longer than the allowed silence.
 //
