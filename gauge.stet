@@ -4,7 +4,7 @@ pub module
 
 import big { Integer }
 import ./fixed
-import ./segment { Segment }
+import ./segment { Segment, is_doubled_area_above_zero }
 import ./totals as accumulated
 
 pub type Totals = accumulated.Totals
@@ -60,10 +60,22 @@ fn Ends.span(self) -> Span { Span { start: @first.at, end: @last.at } }
 
 // A series of samples, reduced to its totals and its two ends.
 pub type Summary { rules: Rules, ends: Ends?, pub readonly totals: Totals }
+  // No time is counted twice.
+  claim if @ends is some(ends) {
+    0s <= @totals.covered <= ends.last.at - ends.first.at
+  } else {
+    @totals.is_zero()
+  }
+
+  claim @totals.doubled_area_above.value() >= 0
 
 pub Summary is Equal
 
 pub fn Summary.new(settings: Settings = Settings {}) -> Summary {
+  claim result.ends is none
+  claim result.rules.shape == settings.shape and result.rules.max_silence == settings.max_silence
+  claim fixed.from_float(settings.baseline) == result.rules.baseline
+
   baseline = fixed.from_float(settings.baseline) else panic("a baseline is finite")
   rules = Rules { shape: settings.shape, max_silence: settings.max_silence, baseline }
   Summary { rules, ends: none, totals: Totals.zero() }
@@ -80,12 +92,19 @@ pub fn Summary.span(self) -> Span? { @ends.map(ends => ends.span()) }
 // Records that the level was this at that time. Samples go in order of time. Several may share an
 // instant, and then the level goes on from the last of them.
 pub fn Summary.add(edit self, at: Moment, level: F64) fails OutOfOrder | NotFinite {
+  claim fails == (not level.is_finite() or (old self).ends_after(at))
+  claim if fails { self == old self }
+  claim if succeeds and fixed.from_float(level) is some(units) { @continues(old self, at, units) }
+
   exact = fixed.from_float(level) else fail NotFinite { at }
   @add_sample(Sample { at, level: exact })
 }
 
 // The same as add, for an Int. It's exact even where an F64 couldn't hold the number.
 pub fn Summary.add_int(edit self, at: Moment, level: Int) fails OutOfOrder {
+  claim fails == (old self).ends_after(at)
+  claim if fails { self == old self } else { @continues(old self, at, fixed.from_int(level)) }
+
   @add_sample(Sample { at, level: fixed.from_int(level) })
 }
 
@@ -103,6 +122,11 @@ fn Summary.add_sample(edit self, take sample: Sample) fails OutOfOrder {
 // Returns the totals with the last level held until `now`, or just the totals so far if that would
 // be longer than the allowed silence. Asking isn't a sample, so it doesn't end a silence.
 pub fn Summary.totals_until(self, now: Moment) -> Totals fails OutOfOrder {
+  claim fails == @ends_after(now)
+  claim if succeeds and @ends is some(ends) {
+    @rules.accumulates(@totals, result, ends.last, Sample { at: now, level: ends.last.level })
+  }
+
   ends = @ends else return @totals
   if now < ends.last.at { fail OutOfOrder { at: now, latest: ends.last.at } }
   @totals.plus(@rules.totals_between(ends.last, Sample { ..ends.last, at: now }))
@@ -114,6 +138,8 @@ pub fn Summary.totals_until(self, now: Moment) -> Totals fails OutOfOrder {
 // Either may be the earlier one, and their spans may share an instant. If both lie wholly in the
 // same instant, this one's samples come first.
 pub fn Summary.join(self, other: Summary) -> Summary fails JoinError {
+  claim fails == (@rules != other.rules or @overlaps(other))
+
   if @rules != other.rules { fail :different_settings }
   ours = @ends else return other
   theirs = other.ends else return self
@@ -138,4 +164,48 @@ fn Rules.totals_between(self, from: Sample, to: Sample) -> Totals {
   }
 
   Totals.of_segment(Segment { from: from.level, to: final_level, length: gap }, @baseline)
+}
+
+// The claims above are written in terms of these definitions, which are never compiled.
+
+spec fn Summary.ends_after(self, at: Moment) -> Bool { @ends is some(ends) and ends.last.at > at }
+
+// Whether each starts before the other ends.
+spec fn Summary.overlaps(self, other: Summary) -> Bool {
+  @ends is some(ours)
+    and other.ends_after(ours.first.at)
+    and other.ends is some(theirs)
+    and @ends_after(theirs.first.at)
+}
+
+// Whether this is the summary `before`, with one more sample.
+spec fn Summary.continues(self, before: Summary, at: Moment, level: Integer) -> Bool {
+  sample = Sample { at, level }
+  ends = @ends else return false
+  @rules == before.rules
+    and ends.last == sample
+    and if before.ends is some(earlier) {
+      ends.first == earlier.first
+        and @rules.accumulates(before.totals, @totals, earlier.last, sample)
+    } else {
+      ends.first == sample and @totals.is_zero()
+    }
+}
+
+// Whether the totals grew by just what lies between two consecutive samples.
+spec fn Rules.accumulates(self, before: Totals, after: Totals, from: Sample, to: Sample) -> Bool {
+  time = after.covered.micros() - before.covered.micros()
+  area = after.doubled_area.value() - before.doubled_area.value()
+  above = after.doubled_area_above.value() - before.doubled_area_above.value()
+
+  gap = to.at.micros() - from.at.micros()
+  if @max_silence is some(limit) and gap > limit.micros() {
+    return time == 0 and area == 0 and above == 0
+  }
+
+  start = from.level.value()
+  end = if @shape == :held { start } else { to.level.value() }
+  time == gap
+    and area == (start + end) * gap
+    and is_doubled_area_above_zero(above, start - @baseline.value(), end - @baseline.value(), gap)
 }

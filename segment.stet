@@ -5,12 +5,25 @@
 import big { Integer }
 
 // A straight line from one level to another. A held level is a line that ends where it starts.
-pub data Segment { from: read Integer, to: read Integer, length: Duration }
+pub data Segment { from: read Integer, to: read Integer, length: Duration } where length >= 0s
 
-pub fn Segment.doubled_area(self) -> Integer { @from.add(@to).mul_int(@length.micros()) }
+pub fn Segment.doubled_area(self) -> Integer {
+  claim result.value() == (@from.value() + @to.value()) * @length.micros()
+
+  @from.add(@to).mul_int(@length.micros())
+}
 
 // Returns the part of the area that's above the baseline. A segment that crosses it is split there.
 pub fn Segment.doubled_area_above(self, baseline: Integer) -> Integer {
+  spec start = @from.value() - baseline.value()
+  spec end = @to.value() - baseline.value()
+
+  claim is_doubled_area_above_zero(result.value(), start, end, @length.micros())
+
+  // A dip never takes area away, and nothing counts as higher than the higher end.
+  claim result.value() >= max(start + end, 0) * @length.micros()
+  claim result.value() <= 2 * max(max(start, end), 0) * @length.micros()
+
   (low, high) = if @from.compare(@to) <= 0 { (@from, @to) } else { (@to, @from) }
   if high.compare(baseline) <= 0 { return Integer.from_int(0) }
 
@@ -20,5 +33,25 @@ pub fn Segment.doubled_area_above(self, baseline: Integer) -> Integer {
   // What's above is a triangle, which lasts for peak / (high - low) of the segment. This is the
   // only rounding before a total is read. It depends on this segment alone, so joins stay exact.
   dividend = peak.mul(peak).mul_int(@length.micros())
-  dividend.div_rounded(high.sub(low), :floor) else panic("the ends of a crossing differ")
+  area = dividend.div_rounded(high.sub(low), :floor) else panic("the ends of a crossing differ")
+  proof triangle_exceeds_net_area(area.value(), max(start, end), -min(start, end), @length.micros())
+  area
+}
+
+// Whether this is twice the area above zero of a line from start to end, rounded down.
+pub spec fn is_doubled_area_above_zero(area: Int, start: Int, end: Int, length: Int) -> Bool {
+  if start <= 0 and end <= 0 { return area == 0 }
+  if start >= 0 and end >= 0 { return area == (start + end) * length }
+  (height, depth) = if start > 0 { (start, -end) } else { (end, -start) }
+  area * (height + depth) <= height * height * length < (area + 1) * (height + depth)
+}
+
+proof fn triangle_exceeds_net_area(area: Int, height: Int, depth: Int, length: Int) {
+  require height > 0, depth > 0, length >= 0
+  require height * height * length < (area + 1) * (height + depth)
+
+  claim area >= 0 and area >= (height - depth) * length
+
+  prove depth * depth * length >= 0
+  prove (height - depth) * length * (height + depth) < (area + 1) * (height + depth)
 }

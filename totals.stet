@@ -51,3 +51,7 @@ internal fn Totals.plus(self, other: Totals) -> Totals {
     doubled_area_above: @doubled_area_above.add(other.doubled_area_above),
   }
 }
+
+internal spec fn Totals.is_zero(self) -> Bool {
+  @covered == 0s and @doubled_area.value() == 0 and @doubled_area_above.value() == 0
+}
