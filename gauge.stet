@@ -138,7 +138,14 @@ pub fn Summary.totals_until(self, now: Moment) -> Totals fails OutOfOrder {
 // Either may be the earlier one, and their spans may share an instant. If both lie wholly in the
 // same instant, this one's samples come first.
 pub fn Summary.join(self, other: Summary) -> Summary fails JoinError {
-  claim fails == (@rules != other.rules or @overlaps(other))
+  claim fails == (not @has_same_settings(other) or @overlaps(other))
+  claim if succeeds {
+    if @precedes(other) {
+      result.is_sequence_of(self, other)
+    } else {
+      result.is_sequence_of(other, self)
+    }
+  }
 
   if @rules != other.rules { fail :different_settings }
   ours = @ends else return other
@@ -170,6 +177,13 @@ fn Rules.totals_between(self, from: Sample, to: Sample) -> Totals {
 
 spec fn Summary.ends_after(self, at: Moment) -> Bool { @ends is some(ends) and ends.last.at > at }
 
+internal spec fn Summary.has_same_settings(self, other: Summary) -> Bool { @rules == other.rules }
+
+// Whether none of this summary's samples is later than any of the other's.
+internal spec fn Summary.precedes(self, other: Summary) -> Bool {
+  if other.ends is some(theirs) { not @ends_after(theirs.first.at) } else { true }
+}
+
 // Whether each starts before the other ends.
 spec fn Summary.overlaps(self, other: Summary) -> Bool {
   @ends is some(ours)
@@ -190,6 +204,25 @@ spec fn Summary.continues(self, before: Summary, at: Moment, level: Integer) -> 
     } else {
       ends.first == sample and @totals.is_zero()
     }
+}
+
+// Whether this summarizes the samples of head, followed by those of tail.
+internal spec fn Summary.is_sequence_of(self, head: Summary, tail: Summary) -> Bool {
+  if @rules != head.rules or @rules != tail.rules or not head.precedes(tail) { return false }
+  earlier = head.ends else return @ends == tail.ends and @totals.has_same_values(tail.totals)
+  later = tail.ends else return @ends == head.ends and @totals.has_same_values(head.totals)
+  between = @rules.totals_between(earlier.last, later.first)
+  @ends == Ends { first: earlier.first, last: later.last }
+    and @totals.is_sum_of(head.totals, between, tail.totals)
+}
+
+internal proof fn Summary.sequence_is_unique(self, other: Summary, head: Summary, tail: Summary) {
+  require @is_sequence_of(head, tail), other.is_sequence_of(head, tail)
+
+  claim self == other
+
+  @totals.doubled_area.equals_by_value(other.totals.doubled_area)
+  @totals.doubled_area_above.equals_by_value(other.totals.doubled_area_above)
 }
 
 // Whether the totals grew by just what lies between two consecutive samples.

@@ -55,3 +55,17 @@ internal fn Totals.plus(self, other: Totals) -> Totals {
 internal spec fn Totals.is_zero(self) -> Bool {
   @covered == 0s and @doubled_area.value() == 0 and @doubled_area_above.value() == 0
 }
+
+internal spec fn Totals.has_same_values(self, other: Totals) -> Bool {
+  @covered == other.covered
+    and @doubled_area.value() == other.doubled_area.value()
+    and @doubled_area_above.value() == other.doubled_area_above.value()
+}
+
+internal spec fn Totals.is_sum_of(self, a: Totals, b: Totals, c: Totals) -> Bool {
+  @covered.micros() == a.covered.micros() + b.covered.micros() + c.covered.micros()
+    and @doubled_area.value()
+      == a.doubled_area.value() + b.doubled_area.value() + c.doubled_area.value()
+    and @doubled_area_above.value()
+      == a.doubled_area_above.value() + b.doubled_area_above.value() + c.doubled_area_above.value()
+}
