@@ -27,3 +27,17 @@ pub fn to_float(units: Integer, divisor: Int = 1) -> F64 {
 
   units.divide_to_float(from_int(divisor)) else (F64(units.sign()) * F64.infinity())
 }
+
+// Writes a number exactly, as in "12" or "-15/2^3".
+pub fn to_text(units: Integer) -> Text {
+  unused = min(units.magnitude.trailing_zeros() else fraction_bits, fraction_bits)
+  numerator = units.shr(unused)
+  if unused == fraction_bits { "{numerator}" } else { "{numerator}/2^{fraction_bits - unused}" }
+}
+
+pub fn from_text(text: Str) -> Integer? {
+  (numerator, power) = text.cut_text("/2^")
+  places = if power is some(digits) { try digits.to_int() } else { 0 }
+  if not 0 <= places <= fraction_bits { return none }
+  (try Integer.parse_decimal(numerator)).shl(fraction_bits - places)
+}

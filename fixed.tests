@@ -22,3 +22,15 @@ expect from_float(-F64.infinity()) is none
 expect to_float(from_int(1), 3) == 1.0 / 3.0
 expect to_float(from_int(-1).shl(1024)) == -F64.infinity()
 expect to_float(from_int(1).shl(1024), 2) == 2.0.powi(1023)
+
+test "a number's text reads back" (digits: Int, shift: u8, scale: u8) {
+  units = Integer.from_int(digits).shl(Int(shift) + 8 * Int(scale))
+  expect from_text(to_text(units)) == units
+}
+
+expect to_text(from_int(0)) == "0" and to_text(from_int(12)) == "12"
+expect from_float(-1.875).map(units => to_text(units)) == "-15/2^3"
+
+test "malformed text is refused" {
+  expect from_text(each("", "1.5", "1/2^", "/2^1", "1/2^-1", "1/2^1075", "1/3")) is none
+}

@@ -2,7 +2,11 @@
 
 pub module
 
+part saved
+
 import big { Integer }
+import bytes { Bytes }
+import json { Json }
 import ./fixed
 import ./segment { Segment, is_doubled_area_above_zero }
 import ./totals as accumulated

@@ -36,6 +36,17 @@ internal fn Totals.zero() -> Totals {
   Totals { covered: 0s, doubled_area: Integer.from_int(0), doubled_area_above: Integer.from_int(0) }
 }
 
+// Returns none for what's negative and can't be, or for an area that took no time.
+internal fn Totals.checked(
+  covered: Duration,
+  take doubled_area: Integer,
+  take doubled_area_above: Integer,
+) -> Totals? {
+  if covered < 0s or doubled_area_above.negative { return none }
+  if covered == 0s and not (doubled_area.is_zero() and doubled_area_above.is_zero()) { return none }
+  Totals { covered, doubled_area, doubled_area_above }
+}
+
 internal fn Totals.of_segment(segment: Segment, baseline: Integer) -> Totals {
   Totals {
     covered: segment.length,

@@ -1,0 +1,65 @@
+// How a summary is written as JSON or bytes, so that it can be joined later or elsewhere.
+//
+// Levels and areas are exact text, since many readers of JSON would round them as numbers.
+part of gauge
+
+pub data SavedSummary is Json, Bytes {
+  shape: Shape,
+  max_silence_us: Int?,
+  baseline: Baseline,
+  first: SavedSample?,
+  last: SavedSample?,
+  covered_us: Int,
+  doubled_area: Text,
+  doubled_area_above: Text,
+}
+
+pub data SavedSample { at_us: Int, level: Text }
+
+pub Summary is StandIn {
+  fn stand_in(self) -> SavedSummary {
+    settings = @settings()
+    SavedSummary {
+      shape: settings.shape,
+      max_silence_us: settings.max_silence.map(limit => limit.micros()),
+      baseline: settings.baseline,
+      first: @ends.map(ends => ends.first.saved()),
+      last: @ends.map(ends => ends.last.saved()),
+      covered_us: @totals.covered.micros(),
+      doubled_area: fixed.to_text(@totals.doubled_area),
+      doubled_area_above: fixed.to_text(@totals.doubled_area_above),
+    }
+  }
+
+  rejection = "isn't a valid gauge summary"
+
+  fn from_stand_in(take saved: SavedSummary) -> Summary? {
+    empty = Summary.new(try saved.settings())
+    totals = try Totals.checked(
+      try Duration.checked_from_micros(saved.covered_us),
+      try fixed.from_text(saved.doubled_area),
+      try fixed.from_text(saved.doubled_area_above),
+    )
+
+    if saved.first is none and saved.last is none and totals.covered == 0s { return empty }
+
+    first = try (try saved.first).sample()
+    last = try (try saved.last).sample()
+    if totals.covered > last.at - first.at { return none }
+    Summary { ..empty, ends: Ends { first, last }, totals }
+  }
+}
+
+fn SavedSummary.settings(self) -> Settings? {
+  settings = Settings { shape: @shape, baseline: @baseline }
+  micros = @max_silence_us else return settings
+  Settings { ..settings, max_silence: try Silence.of(try Duration.checked_from_micros(micros)) }
+}
+
+fn Sample.saved(self) -> SavedSample {
+  SavedSample { at_us: @at.micros(), level: fixed.to_text(@level) }
+}
+
+fn SavedSample.sample(self) -> Sample? {
+  Sample { at: try Moment.checked_from_micros(@at_us), level: try fixed.from_text(@level) }
+}
