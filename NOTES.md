@@ -17,3 +17,11 @@
 4. No time is counted twice: summaries that overlap are refused, and so is a sample from the past.
 5. The area above the baseline counts only what's above it, and a dip never takes any away.
 6. A sample that's refused changes nothing.
+
+## Other rules that a user would notice
+- Several samples may share an instant. The level arrives at the first and goes on from the last.
+- Either summary may be the receiver of a join. If both lie wholly in one instant, the receiver's
+  samples come first.
+- An empty summary joins with any that has the same settings, and changes nothing.
+- `totals_until` holds the last level flat even if the shape is sloping, and isn't itself a sample.
+- A negative level makes negative area.
