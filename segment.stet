@@ -51,7 +51,4 @@ proof fn triangle_exceeds_net_area(area: Int, height: Int, depth: Int, length: I
   require height * height * length < (area + 1) * (height + depth)
 
   claim area >= 0 and area >= (height - depth) * length
-
-  prove depth * depth * length >= 0
-  prove (height - depth) * length * (height + depth) < (area + 1) * (height + depth)
 }
