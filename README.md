@@ -61,7 +61,7 @@ beyond an F64's range is an infinity. The only earlier rounding is at a sloping 
 baseline, and is less than 10^-323 level-microseconds each time.
 
 A summary's size doesn't grow with its samples, and is about a kilobyte for ordinary levels. Adding
-one took about 0.3 µs on the machine that this was written on, or up to about 2 µs at a crossing.
+one took about 0.3 µs on the machine that this was written on, and over 1 µs at a crossing.
 
 ## What's proved
 - Each sample adds just the time and area since the one before, held or sloping, and just the part
