@@ -25,3 +25,5 @@
 - An empty summary joins with any that has the same settings, and changes nothing.
 - `totals_until` holds the last level flat even if the shape is sloping, and isn't itself a sample.
 - A negative level makes negative area.
+- A stored summary is refused unless some series has its span and covered time, under its allowed
+  silence.

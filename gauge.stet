@@ -71,6 +71,13 @@ pub type Summary { rules: Rules, ends: Ends?, pub readonly totals: Totals }
     @totals.is_zero()
   }
 
+  // Time is only left out by a gap that's too long. If no silence is allowed, every gap is.
+  claim if @ends is some(ends) and @totals.covered != ends.last.at - ends.first.at {
+    @rules.max_silence is some(limit) and ends.last.at - ends.first.at - @totals.covered > limit
+  }
+
+  claim if @rules.max_silence == 0s { @totals.covered == 0s }
+
   claim @totals.doubled_area_above.value() >= 0
 
 pub Summary is Equal

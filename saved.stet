@@ -45,9 +45,18 @@ pub Summary is StandIn {
 
     first = try (try saved.first).sample()
     last = try (try saved.last).sample()
-    if totals.covered > last.at - first.at { return none }
+    if not empty.rules.can_cover(totals.covered, last.at - first.at) { return none }
     Summary { ..empty, ends: Ends { first, last }, totals }
   }
+}
+
+// Whether some series with this span has this much of it covered.
+fn Rules.can_cover(self, covered: Duration, span: Duration) -> Bool {
+  limit = @max_silence else return covered == span
+  if limit == 0s and covered > 0s { return false }
+
+  // Whatever isn't covered is made of gaps that were too long, so it's at least one of those.
+  covered == span or span - covered > limit
 }
 
 fn SavedSummary.settings(self) -> Settings? {

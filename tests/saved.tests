@@ -48,3 +48,44 @@ test "a summary that contradicts itself is refused" {
 
   expect json.try_decode<Summary>(stored.replace(good, bad)) is none
 }
+
+// A stored summary of a level of 0, whose areas therefore fit any times. These are in microseconds.
+fn stored_times(max_silence: Int?, span: Int, covered: Int) -> Text {
+  limit = max_silence.map(micros => "\"max_silence_us\":{micros},") else ""
+  "\{\"shape\":\"held\",{limit}\"baseline\":0,\"covered_us\":{covered},"
+    + "\"first\":\{\"at_us\":0,\"level\":\"0\"},\"last\":\{\"at_us\":{span},\"level\":\"0\"},"
+    + `"doubled_area":"0","doubled_area_above":"0"}`
+}
+
+test "a covered time that the allowed silence rules out is refused" {
+  (max_silence, covered) =
+    each<(Int?, Int)>((none, 1_000_000), (0, 10_000_000), (5_000_000, 5_000_000), (10_000_000, 0))
+
+  expect json.try_decode<Summary>(stored_times(max_silence, 10_000_000, covered)) is none
+}
+
+// Whether any choice of the microseconds to take samples at gives this covered time.
+fn some_series_gives(max_silence: Int?, span: Int, covered: Int) -> Bool {
+  for choice in 0..(1 << span) {
+    var summary = Summary.new(Settings { max_silence: max_silence.map(micros => micros * 1us) })
+    for at in 0..=span {
+      if at == 0 or at == span or ((choice >> at) & 1) == 1 {
+        summary.add_int(second(0) + at * 1us, 0)
+      }
+    }
+
+    if summary.totals.covered == covered * 1us { return true }
+  }
+
+  false
+}
+
+test "stored times are read exactly when some series gives them" {
+  max_silence = each<Int?>(none, 0, 1, 2, 3, 6, 7)
+  for span in 0..=7 {
+    for covered in -1..=8 {
+      is_read = json.try_decode<Summary>(stored_times(max_silence, span, covered)) is not none
+      expect is_read == some_series_gives(max_silence, span, covered)
+    }
+  }
+}
