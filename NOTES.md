@@ -27,3 +27,5 @@
 - A negative level makes negative area.
 - A stored summary is refused unless some series has its span and covered time, under its allowed
   silence.
+- Where two refusals apply, `NotFinite` comes before `OutOfOrder`, and `:different_settings` before
+  `:overlap`. An overlap holds the receiver's span, and then the other's.

@@ -98,12 +98,18 @@ pub fn Summary.settings(self) -> Settings {
 }
 
 // Returns none if there have been no samples.
-pub fn Summary.span(self) -> Span? { @ends.map(ends => ends.span()) }
+pub fn Summary.span(self) -> Span? {
+  claim result == @ends.map(ends => Span { start: ends.first.at, end: ends.last.at })
+
+  @ends.map(ends => ends.span())
+}
 
 // Records that the level was this at that time. Samples go in order of time. Several may share an
 // instant, and then the level goes on from the last of them.
 pub fn Summary.add(edit self, at: Moment, level: F64) fails OutOfOrder | NotFinite {
   claim fails == (not level.is_finite() or (old self).ends_after(at))
+  claim if not level.is_finite() { fails NotFinite(refusal) and refusal.at == at }
+  claim if level.is_finite() and fails { fails OutOfOrder(refusal) and @explains(refusal, at) }
   claim if fails { self == old self }
   claim if succeeds and fixed.from_float(level) is some(units) { @continues(old self, at, units) }
 
@@ -114,6 +120,7 @@ pub fn Summary.add(edit self, at: Moment, level: F64) fails OutOfOrder | NotFini
 // The same as add, for an Int. It's exact even where an F64 couldn't hold the number.
 pub fn Summary.add_int(edit self, at: Moment, level: Int) fails OutOfOrder {
   claim fails == (old self).ends_after(at)
+  claim if fails OutOfOrder(refusal) { @explains(refusal, at) }
   claim if fails { self == old self } else { @continues(old self, at, fixed.from_int(level)) }
 
   @add_sample(Sample { at, level: fixed.from_int(level) })
@@ -134,6 +141,8 @@ fn Summary.add_sample(edit self, take sample: Sample) fails OutOfOrder {
 // be longer than the allowed silence. Asking isn't a sample, so it doesn't end a silence.
 pub fn Summary.totals_until(self, now: Moment) -> Totals fails OutOfOrder {
   claim fails == @ends_after(now)
+  claim if fails OutOfOrder(refusal) { @explains(refusal, now) }
+  claim if @ends is none { succeeds and result.is_zero() }
   claim if succeeds and @ends is some(ends) {
     @rules.accumulates(@totals, result, ends.last, Sample { at: now, level: ends.last.level })
   }
@@ -150,6 +159,8 @@ pub fn Summary.totals_until(self, now: Moment) -> Totals fails OutOfOrder {
 // same instant, this one's samples come first.
 pub fn Summary.join(self, other: Summary) -> Summary fails JoinError {
   claim fails == (not @has_same_settings(other) or @overlaps(other))
+  claim (fails :different_settings) == not @has_same_settings(other)
+  claim if fails :overlap(first, second) { @span() == first and other.span() == second }
   claim if succeeds {
     if @precedes(other) {
       result.is_sequence_of(self, other)
@@ -187,6 +198,11 @@ fn Rules.totals_between(self, from: Sample, to: Sample) -> Totals {
 // The claims above are written in terms of these definitions, which are never compiled.
 
 spec fn Summary.ends_after(self, at: Moment) -> Bool { @ends is some(ends) and ends.last.at > at }
+
+// Whether a refusal holds the time that was asked for, and that of this summary's latest sample.
+spec fn Summary.explains(self, refusal: OutOfOrder, at: Moment) -> Bool {
+  refusal.at == at and @ends is some(ends) and refusal.latest == ends.last.at
+}
 
 internal spec fn Summary.has_same_settings(self, other: Summary) -> Bool { @rules == other.rules }
 

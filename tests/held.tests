@@ -39,9 +39,26 @@ test "a sample that's refused changes nothing" {
   before = summarize([(0, 1.0), (10, 2.0)])
   var summary = copy before
   expect summary.add(second(9), 1.0) fails OutOfOrder { at: second(9), latest: second(10) }
-  expect summary.add_int(second(10) - 1us, 1) fails OutOfOrder { .. }
+  expect summary.add_int(second(10) - 1us, 1) fails OutOfOrder {
+    at: second(10) - 1us,
+    latest: second(10),
+  }
+
   expect summary.add(second(11), each(F64.nan(), F64.infinity())) fails NotFinite { at: second(11) }
   expect summary == before
+}
+
+test "a level that isn't finite is reported ahead of a time that's out of order" {
+  var summary = summarize([(10, 2.0)])
+  expect summary.add(second(9), -F64.infinity()) fails NotFinite { at: second(9) }
+}
+
+test "a refused sample says why" {
+  late = OutOfOrder { at: second(1), latest: second(2) }
+  expect "{late}" == "{second(1)} is before the latest sample, at {second(2)}"
+
+  broken = NotFinite { at: second(1) }
+  expect "{broken}" == "the level at {second(1)} isn't a finite number"
 }
 
 test "a steady level averages to itself, however often it's reported" (level: F64, gaps: [u32]) {

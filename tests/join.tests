@@ -1,4 +1,4 @@
-import gauge { Settings, Span, Summary }
+import gauge { JoinError, Settings, Span, Summary }
 import ./helpers { earliest, latest, second, summarize }
 
 test "the stretch between two summaries is held at the earlier one's last level" {
@@ -26,17 +26,36 @@ test "within a single instant, the receiver's samples come first" {
   expect joined == summarize([(5, 1.0), (5, 2.0)])
 }
 
+fn span(start: Int, end: Int) -> Span { Span { start: second(start), end: second(end) } }
+
+fn refusal(receiver: Summary, other: Summary) -> JoinError? {
+  _ = receiver.join(other) catch e { return e }
+  none
+}
+
 test "a summary that overlaps another is refused, whichever is the receiver" {
   (start, end) = each((10, 20), (5, 11), (19, 25), (5, 25), (12, 18), (15, 15), (10, 15), (15, 20))
   a = summarize([(10, 1.0), (20, 1.0)])
   b = summarize([(start, 1.0), (end, 1.0)])
-  expect a.join(b) fails :overlap(_, _)
-  expect b.join(a) fails :overlap(_, _)
+  expect refusal(a, b) == :overlap(span(10, 20), span(start, end))
+  expect refusal(b, a) == :overlap(span(start, end), span(10, 20))
 }
 
 test "a summary that was skipped can't be joined afterward" {
   outer = summarize([(0, 1.0), (10, 1.0)]).join(summarize([(40, 1.0), (50, 1.0)]))
-  expect outer.join(summarize([(20, 1.0), (30, 1.0)])) fails :overlap(_, _)
+  expect refusal(outer, summarize([(20, 1.0), (30, 1.0)])) == :overlap(span(0, 50), span(20, 30))
+}
+
+test "different settings are reported ahead of an overlap" {
+  samples = [(0, 1.0), (10, 1.0)]
+  other = summarize(samples, Settings { baseline: 1.0 })
+  expect summarize(samples).join(other) fails :different_settings
+}
+
+test "a refused join says why" {
+  expect "{JoinError.different_settings}" == "the summaries were made with different settings"
+  expect "{JoinError.overlap(span(1, 3), span(2, 4))}"
+    == "the span from {second(1)} to {second(3)} overlaps {second(2)} to {second(4)}"
 }
 
 test "summaries with different settings are refused, even empty ones" {
