@@ -2,14 +2,24 @@
 //
 // Every finite F64 is a whole multiple of 2^-1074, so this package counts in units of that size.
 // Sums of them are exact, which is why it makes no difference where a series is cut and joined.
-import big { Integer }
+import big { Integer, power }
 
 const fraction_bits = 1074
 
-pub fn from_int(number: Int) -> Integer { Integer.from_int(number).shl(fraction_bits) }
+pub fn from_int(number: Int) -> Integer {
+  claim result.value() == number * units_of(1.0) by {
+    big.exponents_add(2, 52, 1022)
+    big.power_of_two_is_shift(52)
+  }
+
+  Integer.from_int(number).shl(fraction_bits)
+}
 
 // Returns none for an infinity or NaN.
 pub fn from_float(number: F64) -> Integer? {
+  claim (result is not none) == number.is_finite()
+  claim if result is some(units) { units.value() == units_of(number) }
+
   if not number.is_finite() { return none }
 
   // A subnormal's stored digits already count units. Any other F64 has a hidden leading 1, and
@@ -40,4 +50,17 @@ pub fn from_text(text: Str) -> Integer? {
   places = if power is some(digits) { try digits.to_int() } else { 0 }
   if not 0 <= places <= fraction_bits { return none }
   (try Integer.parse_decimal(numerator)).shl(fraction_bits - places)
+}
+
+// The exact value of an F64 in units, as IEEE 754 defines it from the bits. An infinity comes out
+// as 2^1024, which is what the standard counts it as when it rounds.
+pub spec fn units_of(number: F64) -> Int {
+  bits = Int(number.bits())
+  if bits < 1 << 63 { magnitude_of(bits) } else { -magnitude_of(bits - (1 << 63)) }
+}
+
+spec fn magnitude_of(bits: Int) -> Int {
+  exponent = bits / (1 << 52)
+  fraction = bits % (1 << 52)
+  if exponent == 0 { fraction } else { ((1 << 52) + fraction) * power(2, exponent - 1) }
 }
