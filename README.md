@@ -58,7 +58,7 @@ summary for later, write it with `json.encode` or `bytes.encode`.
 Totals are kept as big integers, so they can't drift or overflow, and joins are exact for every
 level and both shapes. An answer is rounded to the nearest F64 when you read it, which for an area
 beyond an F64's range is an infinity. The only earlier rounding is at a sloping crossing of the
-baseline, and is less than 10^-323 level-microseconds each time.
+baseline, whose area goes down to a multiple of 2^-1075 level-microseconds (less than 10^-323).
 
 A summary's size doesn't grow with its samples, and is about a kilobyte for ordinary levels. Adding
 one took about 0.3 µs on the machine that this was written on, and over 1 µs at a crossing.

@@ -1,0 +1,171 @@
+// Compares the package with a model that keeps every sample, and works in exact fractions. Unlike
+// the thin slices in model.tests, it takes any level, any time and any unit.
+import big { Integer }
+import gauge { Settings, Summary, TimeUnit, Totals }
+import json
+import ./helpers { earliest, latest, second }
+
+// The denominator is positive.
+data Fraction { numerator: Integer, denominator: Integer }
+
+fn whole(number: Int) -> Fraction {
+  Fraction { numerator: Integer.from_int(number), denominator: Integer.from_int(1) }
+}
+
+// Doubles a float until it's whole, so as not to share the package's reading of its bits.
+fn exactly(number: F64) -> Fraction {
+  var scaled = number, doublings = 0
+  while scaled != scaled.floor() {
+    scaled *= 2.0
+    doublings += 1
+  }
+
+  numerator = Integer.from_float(scaled) else panic("it's finite")
+  Fraction { numerator, denominator: Integer.from_int(1).shl(doublings) }
+}
+
+fn Fraction.plus(self, other: Fraction) -> Fraction {
+  numerator = @numerator.mul(other.denominator).add(other.numerator.mul(@denominator))
+  Fraction { numerator, denominator: @denominator.mul(other.denominator) }
+}
+
+fn Fraction.minus(self, other: Fraction) -> Fraction { @plus(other.times(whole(-1))) }
+
+fn Fraction.times(self, other: Fraction) -> Fraction {
+  numerator = @numerator.mul(other.numerator)
+  Fraction { numerator, denominator: @denominator.mul(other.denominator) }
+}
+
+fn Fraction.over(self, other: Fraction) -> Fraction {
+  numerator = other.denominator.mul_int(other.numerator.sign())
+  @times(Fraction { numerator, denominator: other.numerator.abs() })
+}
+
+fn Fraction.positive_part(self) -> Fraction {
+  if @numerator.negative { whole(0) } else { self }
+}
+
+// README.md allows one early rounding: a crossing's area goes down to a multiple of 2^-1075.
+fn Fraction.truncated(self) -> Fraction {
+  numerator = @numerator.shl(1075).div_rounded(@denominator, :floor) else panic("it's positive")
+  Fraction { numerator, denominator: Integer.from_int(1).shl(1075) }
+}
+
+fn Fraction.rounded(self) -> F64 {
+  @numerator.divide_to_float(@denominator) else (F64(@numerator.sign()) * F64.infinity())
+}
+
+// The mean of max(x, 0) as x goes from start to end. Its integral is max(x, 0)^2 / 2, so there's no
+// need to find a crossing.
+fn mean_above_zero(start: Fraction, end: Fraction) -> Fraction {
+  (from, to, rise) = (start.positive_part(), end.positive_part(), end.minus(start))
+  if rise.numerator.is_zero() { return from }
+  to.times(to).minus(from.times(from)).over(rise.times(whole(2)))
+}
+
+type Finite = F64 where it.is_finite()
+type Level = whole(Int) | float(Finite) | tenths(i8)
+data Reading { at: Moment, level: Level }
+
+// The fractions are never reduced, so a long series would be slow.
+type Readings = List<Reading> where it.size <= 12
+
+fn Level.exact(self) -> Fraction {
+  match self {
+    :whole(level) => whole(level)
+    :float(level) => exactly(level)
+    :tenths(count) => exactly(F64(count) / 10.0)
+  }
+}
+
+fn summary_of(settings: Settings, readings: [Reading]) -> Summary {
+  var summary = Summary.new(settings)
+  for reading in readings {
+    match reading.level {
+      :whole(level) => summary.add_int(reading.at, level)
+      :float(level) => summary.add(reading.at, level)
+      :tenths(count) => summary.add(reading.at, F64(count) / 10.0)
+    }
+  }
+
+  summary
+}
+
+data Answers { covered: Duration, average: F64?, area: F64, area_above: F64 }
+
+fn answers(totals: Totals, unit: TimeUnit) -> Answers {
+  Answers {
+    covered: totals.covered,
+    average: totals.average(),
+    area: totals.area(unit),
+    area_above: totals.area_above(unit),
+  }
+}
+
+fn model(settings: Settings, readings: [Reading], unit: TimeUnit) -> Answers {
+  baseline = exactly(settings.baseline)
+  var covered = 0s, area = whole(0), above = whole(0)
+  for i in 1..readings.size {
+    gap = readings[i].at - readings[i - 1].at
+    if gap > (settings.max_silence else gap) { continue }
+    start = readings[i - 1].level.exact()
+    end = if settings.shape == :held { start } else { readings[i].level.exact() }
+    length = whole(gap.micros())
+    covered += gap
+    area = area.plus(start.plus(end).over(whole(2)).times(length))
+    height = mean_above_zero(start.minus(baseline), end.minus(baseline))
+    above = above.plus(height.times(length).truncated())
+  }
+
+  Answers {
+    covered,
+    average: if covered > 0s { area.over(whole(covered.micros())).rounded() } else { none },
+    area: area.over(whole(unit.micros())).rounded(),
+    area_above: above.over(whole(unit.micros())).rounded(),
+  }
+}
+
+test "any series gives the answers of exact fractions, even if it's cut, stored and joined" (
+  settings: Settings,
+  unsorted: Readings,
+  unit: TimeUnit,
+  pick: u8,
+) {
+  readings = unsorted.sorted_by(reading => reading.at.micros())
+  expected = model(settings, readings, unit)
+  expect answers(summary_of(settings, readings).totals, unit) == expected
+
+  cut = Int(pick) % (readings.size + 1)
+  stored = json.encode(summary_of(settings, readings[..cut]))
+  joined = json.decode<Summary>(stored).join(summary_of(settings, readings[cut..]))
+  expect answers(joined.totals, unit) == expected
+}
+
+test "the totals until now are those of the last level reported again" (
+  settings: Settings,
+  unsorted: Readings,
+  silence: u32,
+) {
+  readings = unsorted.sorted_by(reading => reading.at.micros())
+  last = readings.last() else return
+  now = last.at + silence * 1us
+  expect answers(summary_of(settings, readings).totals_until(now), 1s)
+    == model(settings, readings + [Reading { ..last, at: now }], 1s)
+}
+
+test "segments between extreme levels give the answers of exact fractions" {
+  sizes = [F64.from_bits(1), F64.from_bits(3), F64.smallest_normal(), 0.1, F64.max_value()]
+  levels = [0.0] + sizes.flat_map(size => [size, -size])
+  (start, end) =
+    each((second(0), second(0) + 1us), (second(0), second(0) + 3us), (earliest, latest))
+  settings = Settings { shape: each(gauge.Shape.all), baseline: each(levels) }
+  for from in levels {
+    for to in levels {
+      readings = [
+        Reading { at: start, level: :float(from) },
+        Reading { at: end, level: :float(to) },
+      ]
+      expect answers(summary_of(settings, readings).totals, 1us) == model(settings, readings, 1us)
+    }
+  }
+}
