@@ -2,9 +2,13 @@
 //
 // Every finite F64 is a whole multiple of 2^-1074, so this package counts in units of that size.
 // Sums of them are exact, which is why it makes no difference where a series is cut and joined.
-import big { Integer, power }
+
+part proofs/rounding
+
+import big { Integer, Nat, power }
 
 const fraction_bits = 1074
+const infinity_bits = 0x7ff << 52
 
 pub fn from_int(number: Int) -> Integer {
   claim result.value() == number * units_of(1.0) by {
@@ -35,7 +39,38 @@ pub fn from_float(number: F64) -> Integer? {
 pub fn to_float(units: Integer, divisor: Int = 1) -> F64 {
   require divisor > 0
 
-  units.divide_to_float(from_int(divisor)) else (F64(units.sign()) * F64.infinity())
+  claim is_nearest(result, units.value(), divisor)
+
+  bits = nearest_bits(units.magnitude, Nat.from_u64(u64(divisor)))
+  number = F64.from_bits(u64(bits))
+  signed = if units.negative { -number } else { number }
+  proof sign_keeps_nearest(signed, bits, units.value(), divisor)
+  signed
+}
+
+// big's divide_to_float would give the same number, but it has no claims for a proof to use.
+fn nearest_bits(units: Nat, divisor: Nat) -> Int {
+  proved require divisor.value() > 0
+
+  claim 0 <= result <= infinity_bits
+  claim are_nearest_bits(result, units.value(), divisor.value())
+
+  // F64s of the quotient's size are 2^shift units apart.
+  var shift = max(units.bit_length() - divisor.bit_length() - 53, 0)
+  if units.shr(shift + 53).compare(divisor) >= 0 { shift += 1 }
+  proof shift_fits(units, divisor, shift)
+  proof rounding_is_nearest(units.value(), divisor.value(), shift)
+  if shift >= 0x7fe { return infinity_bits }
+
+  step = divisor.shl(shift)
+  division = units.div_rem(step) else never
+  floor = Int(division.quotient.to_u64() else never)
+  side = division.remainder.shl(1).compare(step)
+  digits = if side > 0 or (side == 0 and floor % 2 == 1) { floor + 1 } else { floor }
+  prove digits == rounded(units.value(), divisor.value() * power(2, shift))
+
+  // The leading 1 isn't stored. It carries into the exponent, as does rounding up to 2^53.
+  (shift << 52) + digits
 }
 
 // Writes a number exactly, as in "12" or "-15/2^3".
@@ -63,4 +98,21 @@ spec fn magnitude_of(bits: Int) -> Int {
   exponent = bits / (1 << 52)
   fraction = bits % (1 << 52)
   if exponent == 0 { fraction } else { ((1 << 52) + fraction) * power(2, exponent - 1) }
+}
+
+// Whether no F64 is nearer to units / divisor than this one, whose last bit is 0 if there's a tie.
+pub spec fn is_nearest(number: F64, units: Int, divisor: Int) -> Bool {
+  opaque
+  error = distance(units_of(number) * divisor, units)
+  not number.is_nan() and every other: F64 {
+    if not other.is_nan() and units_of(other) != units_of(number) {
+      beats(error, distance(units_of(other) * divisor, units), Int(number.bits()))
+    }
+  }
+}
+
+spec fn distance(a: Int, b: Int) -> Int { max(a - b, b - a) }
+
+spec fn beats(error: Int, other_error: Int, bits: Int) -> Bool {
+  error < other_error or (error == other_error and bits % 2 == 0)
 }

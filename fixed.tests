@@ -23,6 +23,28 @@ expect to_float(from_int(1), 3) == 1.0 / 3.0
 expect to_float(from_int(-1).shl(1024)) == -F64.infinity()
 expect to_float(from_int(1).shl(1024), 2) == 2.0.powi(1023)
 
+fn rounds_as_big_does(units: Integer, divisor: Int) -> Bool {
+  expected = units.divide_to_float(from_int(divisor)) else (F64(units.sign()) * F64.infinity())
+  to_float(units, divisor).bits() == expected.bits()
+}
+
+type Divisor = Int where it > 0
+
+test "a quotient is rounded as big rounds it" (
+  digits: Int,
+  shift: u8,
+  scale: u8,
+  divisor: Divisor,
+) {
+  expect rounds_as_big_does(Integer.from_int(digits).shl(Int(shift) + 8 * Int(scale)), divisor)
+}
+
+test "ties and their neighbors are rounded as big rounds them, from zero to infinity" {
+  halves = each(1, 3, (1 << 53) - 1, (1 << 53) + 1, (1 << 53) + 3, (1 << 54) - 1, (1 << 54) + 2)
+  tie = Integer.from_int(3 * halves * each(1, -1)).shl(each(0, 1, 2, 1022, 2044, 2045, 2046, 2047))
+  for nudge in -1..=1 { expect rounds_as_big_does(tie.add_int(nudge), 6) }
+}
+
 test "a number's text reads back" (digits: Int, shift: u8, scale: u8) {
   units = Integer.from_int(digits).shl(Int(shift) + 8 * Int(scale))
   expect from_text(to_text(units)) == units

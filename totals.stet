@@ -18,15 +18,26 @@ pub Totals is Equal
 // Returns the time-weighted average level, or none if no time is covered.
 pub fn Totals.average(self) -> F64? {
   claim (result is not none) == (@covered > 0s)
+  claim if result is some(average) {
+    fixed.is_nearest(average, @doubled_area.value(), 2 * @covered.micros())
+  }
 
   if @covered > 0s { area_in(@covered, @doubled_area) } else { none }
 }
 
 // Returns the area beneath the levels, in which a negative level counts as negative.
-pub fn Totals.area(self, unit: TimeUnit = 1s) -> F64 { area_in(unit, @doubled_area) }
+pub fn Totals.area(self, unit: TimeUnit = 1s) -> F64 {
+  claim fixed.is_nearest(result, @doubled_area.value(), 2 * unit.micros())
+
+  area_in(unit, @doubled_area)
+}
 
 // Returns the area between the baseline and the levels above it. Time below it takes nothing away.
-pub fn Totals.area_above(self, unit: TimeUnit = 1s) -> F64 { area_in(unit, @doubled_area_above) }
+pub fn Totals.area_above(self, unit: TimeUnit = 1s) -> F64 {
+  claim fixed.is_nearest(result, @doubled_area_above.value(), 2 * unit.micros())
+
+  area_in(unit, @doubled_area_above)
+}
 
 fn area_in(unit: TimeUnit, doubled_area: Integer) -> F64 {
   fixed.to_float(doubled_area, 2 * unit.micros())

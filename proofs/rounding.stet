@@ -1,0 +1,157 @@
+// Why rounding a quotient to 53 digits gives the nearest of all F64s.
+//
+// An F64's magnitude grows with its bits. So the quotient lies between two neighbors, and any other
+// F64 is further off than one of those.
+part of fixed
+
+spec fn are_nearest_bits(bits: Int, units: Int, divisor: Int) -> Bool {
+  every other in 0..=infinity_bits { other == bits or wins(bits, other, units, divisor) }
+}
+
+spec fn wins(bits: Int, other: Int, units: Int, divisor: Int) -> Bool {
+  error = distance(magnitude_of(bits) * divisor, units)
+  beats(error, distance(magnitude_of(other) * divisor, units), bits)
+}
+
+// Whether the quotient has 53 digits once it's shifted, or fewer if it needs no shift.
+spec fn is_shift_for(shift: Int, units: Int, divisor: Int) -> Bool {
+  step = divisor * power(2, shift)
+  shift >= 0 and 0 <= units < (1 << 53) * step and (shift == 0 or units >= (1 << 52) * step)
+}
+
+// The nearest whole number to units / step, or the even one if there's a tie.
+spec fn rounded(units: Int, step: Int) -> Int {
+  require step > 0
+
+  (floor, rest) = (units / step, units % step)
+  if 2 * rest > step or (2 * rest == step and floor % 2 == 1) { floor + 1 } else { floor }
+}
+
+proof fn shift_fits(units: Nat, divisor: Nat, shift: Int) {
+  spec guess = max(units.bit_length() - divisor.bit_length() - 53, 0)
+
+  require divisor.value() > 0
+  require shift
+    == if units.value() / power(2, guess + 53) >= divisor.value() { guess + 1 } else { guess }
+
+  claim is_shift_for(shift, units.value(), divisor.value())
+
+  guess_is_close(units.value(), divisor.value(), units.bit_length(), divisor.bit_length(), guess)
+  big.exponents_add(2, guess, 53)
+  big.power_of_two_is_shift(53)
+  prove (shift > guess) == (units.value() >= divisor.value() * power(2, guess + 53))
+}
+
+proof fn guess_is_close(units: Int, divisor: Int, size: Int, divisor_size: Int, guess: Int) {
+  require 0 <= units < power(2, size), size == 0 or power(2, size - 1) <= units
+  require divisor_size > 0, power(2, divisor_size - 1) <= divisor < power(2, divisor_size)
+  require guess == max(size - divisor_size - 53, 0)
+
+  claim units < (1 << 54) * (divisor * power(2, guess))
+  claim guess == 0 or units >= (1 << 52) * (divisor * power(2, guess))
+
+  big.power_of_two_is_monotonic(size, guess + divisor_size + 53)
+  big.exponents_add(2, guess + divisor_size - 1, 54)
+  big.exponents_add(2, guess + divisor_size, 52)
+  big.exponents_add(2, guess, divisor_size - 1)
+  big.exponents_add(2, guess, divisor_size)
+  big.power_of_two_is_shift(52)
+  big.power_of_two_is_shift(54)
+}
+
+proof fn magnitude_grows(low: Int, high: Int) {
+  require 0 <= low < high
+
+  claim 0 <= magnitude_of(low) < magnitude_of(high)
+
+  (lower, higher) = (low / (1 << 52), high / (1 << 52))
+  if lower < higher { big.power_of_two_is_monotonic(lower, higher - 1) }
+}
+
+proof fn bits_spell(shift: Int, digits: Int) {
+  require shift >= 0, 0 <= digits <= 1 << 53, shift == 0 or digits >= 1 << 52
+
+  claim magnitude_of(shift * (1 << 52) + digits) == digits * power(2, shift)
+}
+
+proof fn rounding_is_nearest(units: Int, divisor: Int, shift: Int) {
+  require divisor > 0, is_shift_for(shift, units, divisor)
+
+  spec step = divisor * power(2, shift)
+  spec digits = rounded(units, step)
+
+  claim 0 <= units / step < 1 << 53 and (shift == 0 or digits >= 1 << 52)
+  claim are_nearest_bits(min(shift * (1 << 52) + digits, infinity_bits), units, divisor)
+
+  floor = units / step
+  prove floor * step <= units < (floor + 1) * step
+  bits_spell(shift, floor)
+  bits_spell(shift, floor + 1)
+  below = shift * (1 << 52) + floor
+  bits = shift * (1 << 52) + digits
+  prove magnitude_of(below) * divisor == floor * step
+  prove magnitude_of(below + 1) * divisor == (floor + 1) * step
+  capped = min(bits, infinity_bits)
+  prove every other in 0..=infinity_bits {
+    other == capped or wins(capped, other, units, divisor)
+  } by {
+    nearer_neighbor_wins(below, bits, other, units, divisor)
+  }
+}
+
+proof fn nearer_neighbor_wins(below: Int, bits: Int, other: Int, units: Int, divisor: Int) {
+  require divisor > 0, 0 <= below <= bits <= below + 1, 0 <= other <= infinity_bits
+  require magnitude_of(below) * divisor <= units < magnitude_of(below + 1) * divisor
+  require wins(bits, if bits == below { below + 1 } else { below }, units, divisor)
+
+  claim other == min(bits, infinity_bits) or wins(min(bits, infinity_bits), other, units, divisor)
+
+  if other < below { magnitude_grows(other, below) }
+  if other > below + 1 { magnitude_grows(below + 1, other) }
+  if other < infinity_bits { magnitude_grows(other, infinity_bits) }
+  if infinity_bits < below { magnitude_grows(infinity_bits, below) }
+}
+
+proof fn sign_keeps_nearest(number: F64, bits: Int, units: Int, divisor: Int) {
+  require divisor > 0,
+    0 <= bits <= infinity_bits,
+    are_nearest_bits(bits, max(units, -units), divisor)
+  require Int(number.bits()) == bits + if units < 0 { 1 << 63 } else { 0 }
+
+  claim is_nearest(number, units, divisor)
+
+  prove every other: F64 {
+    if not other.is_nan() and units_of(other) != units_of(number) {
+      beats(
+        distance(units_of(number) * divisor, units),
+        distance(units_of(other) * divisor, units),
+        Int(number.bits()),
+      )
+    }
+  } by {
+    signed_wins(number, other, bits, units, divisor)
+  }
+}
+
+proof fn signed_wins(number: F64, other: F64, bits: Int, units: Int, divisor: Int) {
+  require divisor > 0,
+    0 <= bits <= infinity_bits,
+    are_nearest_bits(bits, max(units, -units), divisor)
+  require Int(number.bits()) == bits + if units < 0 { 1 << 63 } else { 0 }
+
+  claim if not other.is_nan() and units_of(other) != units_of(number) {
+    beats(
+      distance(units_of(number) * divisor, units),
+      distance(units_of(other) * divisor, units),
+      Int(number.bits()),
+    )
+  }
+
+  if other.is_nan() { return }
+  theirs = Int(other.bits()) % (1 << 63)
+  prove theirs <= infinity_bits
+  prove theirs == bits or wins(bits, theirs, max(units, -units), divisor)
+  prove bits == 0 or wins(bits, 0, max(units, -units), divisor)
+  if theirs > 0 { magnitude_grows(0, theirs) }
+  if bits > 0 { magnitude_grows(0, bits) }
+}
