@@ -22,7 +22,9 @@ pub fn from_int(number: Int) -> Integer {
 // Returns none for an infinity or NaN.
 pub fn from_float(number: F64) -> Integer? {
   claim (result is not none) == number.is_finite()
-  claim if result is some(units) { units.value() == units_of(number) }
+  claim if result is some(units) {
+    units.value() == units_of(number) and is_float(units.value())
+  }
 
   if not number.is_finite() { return none }
 
@@ -98,6 +100,11 @@ spec fn magnitude_of(bits: Int) -> Int {
   exponent = bits / (1 << 52)
   fraction = bits % (1 << 52)
   if exponent == 0 { fraction } else { ((1 << 52) + fraction) * power(2, exponent - 1) }
+}
+
+pub spec fn is_float(units: Int) -> Bool {
+  opaque
+  any number: F64 { number.is_finite() and units_of(number) == units }
 }
 
 // Whether no F64 is nearer to units / divisor than this one, whose last bit is 0 if there's a tie.

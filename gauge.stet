@@ -2,6 +2,8 @@
 
 pub module
 
+must not panic
+
 part saved
 
 import big { Integer }
@@ -79,26 +81,34 @@ pub type Summary { rules: Rules, ends: Ends?, pub readonly totals: Totals }
   claim if @rules.max_silence == 0s { @totals.covered == 0s }
 
   claim @totals.doubled_area_above.value() >= 0
+  claim fixed.is_float(@rules.baseline.value())
 
 pub Summary is Equal
 
 pub fn Summary.new(settings: Settings = Settings {}) -> Summary {
+  claim terminates
   claim result.ends is none
   claim result.rules.shape == settings.shape and result.rules.max_silence == settings.max_silence
   claim fixed.from_float(settings.baseline) == result.rules.baseline
 
-  baseline = fixed.from_float(settings.baseline) else panic("a baseline is finite")
+  baseline = fixed.from_float(settings.baseline) else never
   rules = Rules { shape: settings.shape, max_silence: settings.max_silence, baseline }
   Summary { rules, ends: none, totals: Totals.zero() }
 }
 
 pub fn Summary.settings(self) -> Settings {
+  claim terminates
+  claim result.shape == @rules.shape and result.max_silence == @rules.max_silence
+  claim fixed.units_of(result.baseline) == @rules.baseline.value()
+
   baseline = fixed.to_float(@rules.baseline)
+  proof fixed.float_comes_back(baseline, @rules.baseline.value())
   Settings { shape: @rules.shape, max_silence: @rules.max_silence, baseline }
 }
 
 // Returns none if there have been no samples.
 pub fn Summary.span(self) -> Span? {
+  claim terminates
   claim result == @ends.map(ends => Span { start: ends.first.at, end: ends.last.at })
 
   @ends.map(ends => ends.span())
@@ -107,6 +117,7 @@ pub fn Summary.span(self) -> Span? {
 // Records that the level was this at that time. Samples go in order of time. Several may share an
 // instant, and then the level goes on from the last of them.
 pub fn Summary.add(edit self, at: Moment, level: F64) fails OutOfOrder | NotFinite {
+  claim terminates
   claim fails == (not level.is_finite() or (old self).ends_after(at))
   claim if not level.is_finite() { fails NotFinite(refusal) and refusal.at == at }
   claim if level.is_finite() and fails { fails OutOfOrder(refusal) and @explains(refusal, at) }
@@ -119,6 +130,7 @@ pub fn Summary.add(edit self, at: Moment, level: F64) fails OutOfOrder | NotFini
 
 // The same as add, for an Int. It's exact even where an F64 couldn't hold the number.
 pub fn Summary.add_int(edit self, at: Moment, level: Int) fails OutOfOrder {
+  claim terminates
   claim fails == (old self).ends_after(at)
   claim if fails OutOfOrder(refusal) { @explains(refusal, at) }
   claim if fails { self == old self } else { @continues(old self, at, fixed.from_int(level)) }
@@ -140,6 +152,7 @@ fn Summary.add_sample(edit self, take sample: Sample) fails OutOfOrder {
 // Returns the totals with the last level held until `now`, or just the totals so far if that would
 // be longer than the allowed silence. Asking isn't a sample, so it doesn't end a silence.
 pub fn Summary.totals_until(self, now: Moment) -> Totals fails OutOfOrder {
+  claim terminates
   claim fails == @ends_after(now)
   claim if fails OutOfOrder(refusal) { @explains(refusal, now) }
   claim if @ends is none { succeeds and result.is_zero() }
@@ -158,6 +171,7 @@ pub fn Summary.totals_until(self, now: Moment) -> Totals fails OutOfOrder {
 // Either may be the earlier one, and their spans may share an instant. If both lie wholly in the
 // same instant, this one's samples come first.
 pub fn Summary.join(self, other: Summary) -> Summary fails JoinError {
+  claim terminates
   claim fails == (not @has_same_settings(other) or @overlaps(other))
   claim (fails :different_settings) == not @has_same_settings(other)
   claim if fails :overlap(first, second) { @span() == first and other.span() == second }
@@ -185,6 +199,8 @@ pub fn Summary.join(self, other: Summary) -> Summary fails JoinError {
 }
 
 fn Rules.totals_between(self, from: Sample, to: Sample) -> Totals {
+  require from.at <= to.at
+
   gap = to.at - from.at
   if @max_silence is some(limit) and gap > limit { return Totals.zero() }
   final_level = match @shape {

@@ -1,4 +1,5 @@
 // Laws about several calls. This file is only here for its proofs, and users can't import it.
+import ./fixed
 import ./gauge { Settings, Summary }
 
 pub type Level = whole(Int) | float(F64)
@@ -53,4 +54,12 @@ pub proof fn order_is_ignored(a: Summary, b: Summary) {
   claim a.join(b) == b.join(a)
 
   a.join(b).sequence_is_unique(b.join(a), a, b)
+}
+
+pub proof fn settings_are_remembered(settings: Settings) {
+  claim Summary.new(settings).settings() == settings
+
+  baseline = Summary.new(settings).settings().baseline
+  fixed.units_keep_order(baseline, settings.baseline)
+  fixed.units_keep_order(settings.baseline, baseline)
 }

@@ -18,6 +18,8 @@ pub data SavedSample { at_us: Int, level: Text }
 
 pub Summary is StandIn {
   fn stand_in(self) -> SavedSummary {
+    claim terminates
+
     settings = @settings()
     SavedSummary {
       shape: settings.shape,
@@ -34,6 +36,8 @@ pub Summary is StandIn {
   rejection = "isn't a valid gauge summary"
 
   fn from_stand_in(take saved: SavedSummary) -> Summary? {
+    claim terminates
+
     empty = Summary.new(try saved.settings())
     totals = try Totals.checked(
       try Duration.checked_from_micros(saved.covered_us),

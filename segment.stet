@@ -33,7 +33,7 @@ pub fn Segment.doubled_area_above(self, baseline: Integer) -> Integer {
   // What's above is a triangle, which lasts for peak / (high - low) of the segment. This is the
   // only rounding before a total is read. It depends on this segment alone, so joins stay exact.
   dividend = peak.mul(peak).mul_int(@length.micros())
-  area = dividend.div_rounded(high.sub(low), :floor) else panic("the ends of a crossing differ")
+  area = dividend.div_rounded(high.sub(low), :floor) else never
   proof triangle_exceeds_net_area(area.value(), max(start, end), -min(start, end), @length.micros())
   area
 }

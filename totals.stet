@@ -17,6 +17,7 @@ pub Totals is Equal
 
 // Returns the time-weighted average level, or none if no time is covered.
 pub fn Totals.average(self) -> F64? {
+  claim terminates
   claim (result is not none) == (@covered > 0s)
   claim if result is some(average) {
     fixed.is_nearest(average, @doubled_area.value(), 2 * @covered.micros())
@@ -27,6 +28,7 @@ pub fn Totals.average(self) -> F64? {
 
 // Returns the area beneath the levels, in which a negative level counts as negative.
 pub fn Totals.area(self, unit: TimeUnit = 1s) -> F64 {
+  claim terminates
   claim fixed.is_nearest(result, @doubled_area.value(), 2 * unit.micros())
 
   area_in(unit, @doubled_area)
@@ -34,6 +36,7 @@ pub fn Totals.area(self, unit: TimeUnit = 1s) -> F64 {
 
 // Returns the area between the baseline and the levels above it. Time below it takes nothing away.
 pub fn Totals.area_above(self, unit: TimeUnit = 1s) -> F64 {
+  claim terminates
   claim fixed.is_nearest(result, @doubled_area_above.value(), 2 * unit.micros())
 
   area_in(unit, @doubled_area_above)

@@ -155,3 +155,35 @@ proof fn signed_wins(number: F64, other: F64, bits: Int, units: Int, divisor: In
   if theirs > 0 { magnitude_grows(0, theirs) }
   if bits > 0 { magnitude_grows(0, bits) }
 }
+
+pub proof fn units_keep_order(a: F64, b: F64) {
+  require not a.is_nan(), not b.is_nan()
+
+  claim (a <= b) == (units_of(a) <= units_of(b))
+
+  (first, second) = (Int(a.bits()) % (1 << 63), Int(b.bits()) % (1 << 63))
+  prove (a <= b) == (rank(a) <= rank(b))
+  if first < second { magnitude_grows(first, second) }
+  if second < first { magnitude_grows(second, first) }
+  if first > 0 { magnitude_grows(0, first) }
+}
+
+// How many F64s this one is above zero.
+spec fn rank(number: F64) -> Int {
+  bits = Int(number.bits())
+  if bits < 1 << 63 { bits } else { (1 << 63) - bits }
+}
+
+pub proof fn float_comes_back(number: F64, units: Int) {
+  require is_float(units), is_nearest(number, units, 1)
+
+  claim number.is_finite() and units_of(number) == units
+
+  prove units_of(number) == units
+  prove every other: F64 {
+    if other.is_finite() and units_of(other) == units { number.is_finite() }
+  } by {
+    units_keep_order(number, other)
+    units_keep_order(other, number)
+  }
+}
