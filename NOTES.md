@@ -26,6 +26,7 @@
 - `totals_until` holds the last level flat even if the shape is sloping, and isn't itself a sample.
 - A negative level makes negative area.
 - A stored summary is refused unless some series has its span and covered time, under its allowed
-  silence.
+  silence. It's also refused if a level or an area is beyond what finite levels give, or if the area
+  above the baseline is negative or less than the whole area implies.
 - Where two refusals apply, `NotFinite` comes before `OutOfOrder`, and `:different_settings` before
   `:overlap`. An overlap holds the receiver's span, and then the other's.

@@ -10,11 +10,17 @@ import big { Integer, Nat, power }
 const fraction_bits = 1074
 const infinity_bits = 0x7ff << 52
 
+// The largest F64 is this many units, shifted left by this many bits.
+const largest_digits = (1 << 53) - 1
+const largest_shift = 2045
+
 pub fn from_int(number: Int) -> Integer {
   claim result.value() == number * units_of(1.0) by {
     big.exponents_add(2, 52, 1022)
     big.power_of_two_is_shift(52)
   }
+
+  claim is_in_range(result.value()) by { int_is_in_range(number) }
 
   Integer.from_int(number).shl(fraction_bits)
 }
@@ -25,6 +31,8 @@ pub fn from_float(number: F64) -> Integer? {
   claim if result is some(units) {
     units.value() == units_of(number) and is_float(units.value())
   }
+
+  claim if result is some(units) { is_in_range(units.value()) } by { float_is_in_range(number) }
 
   if not number.is_finite() { return none }
 
@@ -62,7 +70,7 @@ fn nearest_bits(units: Nat, divisor: Nat) -> Int {
   if units.shr(shift + 53).compare(divisor) >= 0 { shift += 1 }
   proof shift_fits(units, divisor, shift)
   proof rounding_is_nearest(units.value(), divisor.value(), shift)
-  if shift >= 0x7fe { return infinity_bits }
+  if shift > largest_shift { return infinity_bits }
 
   step = divisor.shl(shift)
   division = units.div_rem(step) else never
@@ -73,6 +81,13 @@ fn nearest_bits(units: Nat, divisor: Nat) -> Int {
 
   // The leading 1 isn't stored. It carries into the exponent, as does rounding up to 2^53.
   (shift << 52) + digits
+}
+
+// Whether units / divisor is within the range of the finite F64s.
+pub fn fits(units: Integer, divisor: Int = 1) -> Bool {
+  claim result == is_quotient_in_range(units.value(), divisor)
+
+  units.abs().compare(Integer.from_int(largest_digits).shl(largest_shift).mul_int(divisor)) <= 0
 }
 
 // Writes a number exactly, as in "12" or "-15/2^3".
@@ -100,6 +115,20 @@ spec fn magnitude_of(bits: Int) -> Int {
   exponent = bits / (1 << 52)
   fraction = bits % (1 << 52)
   if exponent == 0 { fraction } else { ((1 << 52) + fraction) * power(2, exponent - 1) }
+}
+
+pub spec fn largest() -> Int {
+  opaque
+
+  claim result > 0
+
+  largest_digits * power(2, largest_shift)
+}
+
+pub spec fn is_in_range(units: Int) -> Bool { -largest() <= units <= largest() }
+
+pub spec fn is_quotient_in_range(units: Int, divisor: Int) -> Bool {
+  -largest() * divisor <= units <= largest() * divisor
 }
 
 pub spec fn is_float(units: Int) -> Bool {

@@ -80,8 +80,18 @@ pub type Summary { rules: Rules, ends: Ends?, pub readonly totals: Totals }
 
   claim if @rules.max_silence == 0s { @totals.covered == 0s }
 
+  // A dip never takes away from the area above the baseline.
   claim @totals.doubled_area_above.value() >= 0
-  claim fixed.is_float(@rules.baseline.value())
+  claim @totals.doubled_area_above.value()
+    >= @totals.doubled_area.value() - 2 * @rules.baseline.value() * @totals.covered.micros()
+
+  // Nothing in it is larger than finite levels could have made it.
+  claim fixed.is_float(@rules.baseline.value()) and fixed.is_in_range(@rules.baseline.value())
+  claim if @ends is some(ends) {
+    fixed.is_in_range(ends.first.level.value()) and fixed.is_in_range(ends.last.level.value())
+  }
+
+  claim @totals.is_in_range()
 
 pub Summary is Equal
 
@@ -139,6 +149,8 @@ pub fn Summary.add_int(edit self, at: Moment, level: Int) fails OutOfOrder {
 }
 
 fn Summary.add_sample(edit self, take sample: Sample) fails OutOfOrder {
+  proved require fixed.is_in_range(sample.level.value())
+
   edit ends = @ends else {
     @ends = Ends { first: sample, last: sample }
     return
@@ -200,6 +212,16 @@ pub fn Summary.join(self, other: Summary) -> Summary fails JoinError {
 
 fn Rules.totals_between(self, from: Sample, to: Sample) -> Totals {
   require from.at <= to.at
+
+  claim @accumulates(Totals.zero(), result, from, to)
+  claim result.doubled_area_above.value()
+    >= result.doubled_area.value() - 2 * @baseline.value() * result.covered.micros()
+
+  claim if fixed.is_in_range(@baseline.value())
+      and fixed.is_in_range(from.level.value())
+      and fixed.is_in_range(to.level.value()) {
+    result.is_in_range()
+  }
 
   gap = to.at - from.at
   if @max_silence is some(limit) and gap > limit { return Totals.zero() }

@@ -50,6 +50,9 @@ pub Summary is StandIn {
     first = try (try saved.first).sample()
     last = try (try saved.last).sample()
     if not empty.rules.can_cover(totals.covered, last.at - first.at) { return none }
+
+    net_above = totals.doubled_area.sub(empty.rules.baseline.mul_int(2 * totals.covered.micros()))
+    if totals.doubled_area_above.compare(net_above) < 0 { return none }
     Summary { ..empty, ends: Ends { first, last }, totals }
   }
 }
@@ -74,5 +77,7 @@ fn Sample.saved(self) -> SavedSample {
 }
 
 fn SavedSample.sample(self) -> Sample? {
-  Sample { at: try Moment.checked_from_micros(@at_us), level: try fixed.from_text(@level) }
+  level = try fixed.from_text(@level)
+  if not fixed.fits(level) { return none }
+  Sample { at: try Moment.checked_from_micros(@at_us), level }
 }

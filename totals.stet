@@ -50,14 +50,17 @@ internal fn Totals.zero() -> Totals {
   Totals { covered: 0s, doubled_area: Integer.from_int(0), doubled_area_above: Integer.from_int(0) }
 }
 
-// Returns none for what's negative and can't be, or for an area that took no time.
+// Returns none for what's negative and can't be, or for more area than that time could hold.
 internal fn Totals.checked(
   covered: Duration,
   take doubled_area: Integer,
   take doubled_area_above: Integer,
 ) -> Totals? {
   if covered < 0s or doubled_area_above.negative { return none }
-  if covered == 0s and not (doubled_area.is_zero() and doubled_area_above.is_zero()) { return none }
+  if not fixed.fits(doubled_area, 2 * covered.micros()) { return none }
+
+  // From the lowest baseline up to the highest level is twice the largest F64.
+  if not fixed.fits(doubled_area_above, 4 * covered.micros()) { return none }
   Totals { covered, doubled_area, doubled_area_above }
 }
 
@@ -79,6 +82,11 @@ internal fn Totals.plus(self, other: Totals) -> Totals {
 
 internal spec fn Totals.is_zero(self) -> Bool {
   @covered == 0s and @doubled_area.value() == 0 and @doubled_area_above.value() == 0
+}
+
+internal spec fn Totals.is_in_range(self) -> Bool {
+  fixed.is_quotient_in_range(@doubled_area.value(), 2 * @covered.micros())
+    and fixed.is_quotient_in_range(@doubled_area_above.value(), 4 * @covered.micros())
 }
 
 internal spec fn Totals.has_same_values(self, other: Totals) -> Bool {

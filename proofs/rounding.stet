@@ -187,3 +187,24 @@ pub proof fn float_comes_back(number: F64, units: Int) {
     units_keep_order(other, number)
   }
 }
+
+proof fn float_is_in_range(number: F64) {
+  require number.is_finite()
+
+  claim is_in_range(units_of(number))
+
+  prove units_of(F64.max_value()) == largest() and units_of(-F64.max_value()) == -largest()
+
+  units_keep_order(number, F64.max_value())
+  units_keep_order(-F64.max_value(), number)
+}
+
+proof fn int_is_in_range(number: Int) {
+  require -(1 << 63) <= number < 1 << 63
+
+  claim is_in_range(number * power(2, fraction_bits))
+
+  big.power_of_two_is_shift(63)
+  big.exponents_add(2, fraction_bits, 63)
+  big.power_of_two_is_monotonic(fraction_bits + 63, largest_shift)
+}

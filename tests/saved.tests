@@ -1,3 +1,4 @@
+import big { Integer }
 import bytes
 import gauge { Settings, Summary }
 import json
@@ -88,4 +89,29 @@ test "stored times are read exactly when some series gives them" {
       expect is_read == some_series_gives(max_silence, span, covered)
     }
   }
+}
+
+test "an area above the baseline that's less than the whole area implies is refused" {
+  text = json.encode(summarize([(0, 3.0), (1, 3.0)], Settings { baseline: 1.0 }))
+  expect json.try_decode<Summary>(text) is not none
+  expect json.try_decode<Summary>(text.replace(`"4000000"`, `"3999999"`)) is none
+}
+
+test "a level or an area that no finite level could give is refused" {
+  huge = F64.max_value()
+  (level, field, times) = each(
+    (huge, "level", 1),
+    (-huge, "level", -1),
+    (huge, "doubled_area", 2_000_000),
+    (-huge, "doubled_area", -2_000_000),
+    (huge, "doubled_area_above", 4_000_000),
+  )
+
+  text = json.encode(summarize([(0, level), (1, level)], Settings { baseline: -huge }))
+  expect json.try_decode<Summary>(text) is not none
+
+  limit = (Integer.from_float(huge) else panic("it's finite")).mul_int(times)
+  beyond = limit.add_int(limit.sign())
+  altered = text.replace("\"{field}\":\"{limit}\"", "\"{field}\":\"{beyond}\"")
+  expect json.try_decode<Summary>(altered) is none
 }
