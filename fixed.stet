@@ -3,7 +3,7 @@
 // Every finite F64 is a whole multiple of 2^-1074, so this package counts in units of that size.
 // Sums of them are exact, which is why it makes no difference where a series is cut and joined.
 
-part proofs/rounding
+part proofs/rounding, proofs/text
 
 import big { Integer, Nat, power }
 
@@ -92,9 +92,17 @@ pub fn fits(units: Integer, divisor: Int = 1) -> Bool {
 
 // Writes a number exactly, as in "12" or "-15/2^3".
 pub fn to_text(units: Integer) -> Text {
-  unused = min(units.magnitude.trailing_zeros() else fraction_bits, fraction_bits)
+  // The reader limits the digits, but to more than any level or area has.
+  claim if is_quotient_in_range(units.value(), 1 << 62) { from_text(result) == units }
+
+  // trailing_zeros has no claims, so its answer is checked. The text is exact either way.
+  zeros = min(units.magnitude.trailing_zeros() else fraction_bits, fraction_bits)
+  unused = if units.magnitude.low_bits(zeros).is_zero() { zeros } else { 0 }
   numerator = units.shr(unused)
-  if unused == fraction_bits { "{numerator}" } else { "{numerator}/2^{fraction_bits - unused}" }
+  digits = numerator.decimal()
+  text = if unused == fraction_bits { digits } else { "{digits}/2^{fraction_bits - unused}" }
+  proof text_reads_back(text, units, numerator, unused)
+  text
 }
 
 pub fn from_text(text: Str) -> Integer? {

@@ -81,3 +81,21 @@ fn SavedSample.sample(self) -> Sample? {
   if not fixed.fits(level) { return none }
   Sample { at: try Moment.checked_from_micros(@at_us), level }
 }
+
+// None of the reader's checks refuses a real summary, and nothing is lost on the way.
+internal proof fn Summary.reads_back(self) {
+  claim Summary.from_stand_in(@stand_in()) == self
+
+  saved = @stand_in()
+  prove saved.settings() == @settings()
+  Summary.new(@settings()).rules.baseline.equals_by_value(@rules.baseline)
+  prove fixed.from_text(saved.doubled_area) == @totals.doubled_area
+  prove fixed.from_text(saved.doubled_area_above) == @totals.doubled_area_above
+  if @ends is some(ends) {
+    prove ends.first.saved().sample() == ends.first
+    prove ends.last.saved().sample() == ends.last
+  } else {
+    @totals.doubled_area.equals_by_value(Integer.from_int(0))
+    @totals.doubled_area_above.equals_by_value(Integer.from_int(0))
+  }
+}
