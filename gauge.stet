@@ -249,6 +249,13 @@ internal spec fn Summary.precedes(self, other: Summary) -> Bool {
   if other.ends is some(theirs) { not @ends_after(theirs.first.at) } else { true }
 }
 
+// Whether the latest level, and the mean of those so far, are between these numbers of units.
+internal spec fn Summary.is_between(self, low: Int, high: Int) -> Bool {
+  time = 2 * @totals.covered.micros()
+  low * time <= @totals.doubled_area.value() <= high * time
+    and if @ends is some(ends) { low <= ends.last.level.value() <= high } else { true }
+}
+
 // Whether each starts before the other ends.
 spec fn Summary.overlaps(self, other: Summary) -> Bool {
   @ends is some(ours)

@@ -1,6 +1,6 @@
 // Laws about several calls. This file is only here for its proofs, and users can't import it.
 import ./fixed
-import ./gauge { Settings, Summary }
+import ./gauge { Settings, Summary, TimeUnit }
 
 pub type Level = whole(Int) | float(F64)
 pub data Reading { at: Moment, level: Level }
@@ -62,4 +62,73 @@ pub proof fn settings_are_remembered(settings: Settings) {
   baseline = Summary.new(settings).settings().baseline
   fixed.units_keep_order(baseline, settings.baseline)
   fixed.units_keep_order(settings.baseline, baseline)
+}
+
+// The laws below are about harm, and are stated in the F64s that a user gives and gets.
+
+// A tank that stayed between two levels is never said to have averaged outside them.
+pub fn average_is_between_the_levels(
+  settings: Settings,
+  readings: [(Moment, F64)],
+  low: F64,
+  high: F64,
+) -> Bool {
+  require low <= high, readings.all(reading => low <= reading.1 <= high)
+
+  claim result
+
+  var summary = Summary.new(settings)
+  for (at, level) in readings {
+    invariant summary.is_between(fixed.units_of(low), fixed.units_of(high))
+
+    proof fixed.units_keep_order(low, level)
+    proof fixed.units_keep_order(level, high)
+    summary.add(at, level) catch _ { continue }
+  }
+
+  totals = summary.totals
+  average = totals.average() else return true
+  spec area = totals.doubled_area.value()
+  proof fixed.nearest_keeps_order(average, area, 2 * totals.covered.micros(), low)
+  proof fixed.nearest_keeps_order(average, area, 2 * totals.covered.micros(), high)
+  low <= average <= high
+}
+
+// These hold even of a stored summary that someone has altered.
+pub proof fn answers_are_possible(summary: Summary, unit: TimeUnit) {
+  claim summary.totals.area_above(unit) >= 0.0
+  claim if summary.totals.average() is some(average) { average.is_finite() }
+
+  totals = summary.totals
+  above = totals.doubled_area_above.value()
+  fixed.nearest_keeps_order(totals.area_above(unit), above, 2 * unit.micros(), 0.0)
+  if totals.average() is some(average) {
+    fixed.nearest_is_finite(average, totals.doubled_area.value(), 2 * totals.covered.micros())
+  }
+}
+
+// A busy sensor gains no weight: reporting a held level again changes nothing, unless that breaks
+// a silence which would have been too long.
+pub fn repeating_a_level_changes_nothing(
+  before: Summary,
+  first: Reading,
+  again: Moment,
+  next: Reading,
+) -> Bool {
+  require before.settings().shape == :held, first.at <= again <= next.at
+  require if before.settings().max_silence is some(limit) { next.at - first.at <= limit }
+
+  claim succeeds and result
+
+  var quiet = copy before
+  record(edit quiet, first) catch _ { return true }
+
+  var busy = copy quiet
+  record(edit busy, Reading { ..first, at: again })
+
+  record(edit quiet, next) catch _ { return true }
+  record(edit busy, next)
+  proof busy.totals.doubled_area.equals_by_value(quiet.totals.doubled_area)
+  proof busy.totals.doubled_area_above.equals_by_value(quiet.totals.doubled_area_above)
+  busy == quiet
 }

@@ -208,3 +208,25 @@ proof fn int_is_in_range(number: Int) {
   big.exponents_add(2, fraction_bits, 63)
   big.power_of_two_is_monotonic(fraction_bits + 63, largest_shift)
 }
+
+// Rounding never takes a number past an F64.
+pub proof fn nearest_keeps_order(number: F64, units: Int, divisor: Int, bound: F64) {
+  require divisor > 0, is_nearest(number, units, divisor), not bound.is_nan()
+
+  claim if units_of(bound) * divisor <= units { bound <= number }
+  claim if units <= units_of(bound) * divisor { number <= bound }
+
+  units_keep_order(bound, number)
+  units_keep_order(number, bound)
+}
+
+pub proof fn nearest_is_finite(number: F64, units: Int, divisor: Int) {
+  require divisor > 0, is_nearest(number, units, divisor), is_quotient_in_range(units, divisor)
+
+  claim number.is_finite()
+
+  prove units_of(F64.max_value()) == largest() and units_of(-F64.max_value()) == -largest()
+
+  nearest_keeps_order(number, units, divisor, F64.max_value())
+  nearest_keeps_order(number, units, divisor, -F64.max_value())
+}
