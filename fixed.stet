@@ -15,11 +15,7 @@ const largest_digits = (1 << 53) - 1
 const largest_shift = 2045
 
 pub fn from_int(number: Int) -> Integer {
-  claim result.value() == number * units_of(1.0) by {
-    big.exponents_add(2, 52, 1022)
-    big.power_of_two_is_shift(52)
-  }
-
+  claim result.value() == number * units_of(1.0)
   claim is_in_range(result.value()) by { int_is_in_range(number) }
 
   Integer.from_int(number).shl(fraction_bits)
@@ -77,7 +73,6 @@ fn nearest_bits(units: Nat, divisor: Nat) -> Int {
   floor = Int(division.quotient.to_u64() else never)
   side = division.remainder.shl(1).compare(step)
   digits = if side > 0 or (side == 0 and floor % 2 == 1) { floor + 1 } else { floor }
-  prove digits == rounded(units.value(), divisor.value() * power(2, shift))
 
   // The leading 1 isn't stored. It carries into the exponent, as does rounding up to 2^53.
   (shift << 52) + digits

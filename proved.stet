@@ -89,7 +89,11 @@ pub fn average_is_between_the_levels(
   totals = summary.totals
   average = totals.average() else return true
   spec area = totals.doubled_area.value()
+
+  // The exact average is between the two. Rounding can't take it below the one,
   proof fixed.nearest_keeps_order(average, area, 2 * totals.covered.micros(), low)
+
+  // or above the other.
   proof fixed.nearest_keeps_order(average, area, 2 * totals.covered.micros(), high)
   low <= average <= high
 }

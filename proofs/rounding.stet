@@ -38,8 +38,6 @@ proof fn shift_fits(units: Nat, divisor: Nat, shift: Int) {
 
   guess_is_close(units.value(), divisor.value(), units.bit_length(), divisor.bit_length(), guess)
   big.exponents_add(2, guess, 53)
-  big.power_of_two_is_shift(53)
-  prove (shift > guess) == (units.value() >= divisor.value() * power(2, guess + 53))
 }
 
 proof fn guess_is_close(units: Int, divisor: Int, size: Int, divisor_size: Int, guess: Int) {
@@ -52,11 +50,7 @@ proof fn guess_is_close(units: Int, divisor: Int, size: Int, divisor_size: Int, 
 
   big.power_of_two_is_monotonic(size, guess + divisor_size + 53)
   big.exponents_add(2, guess + divisor_size - 1, 54)
-  big.exponents_add(2, guess + divisor_size, 52)
   big.exponents_add(2, guess, divisor_size - 1)
-  big.exponents_add(2, guess, divisor_size)
-  big.power_of_two_is_shift(52)
-  big.power_of_two_is_shift(54)
 }
 
 proof fn magnitude_grows(low: Int, high: Int) {
@@ -86,10 +80,8 @@ proof fn rounding_is_nearest(units: Int, divisor: Int, shift: Int) {
   floor = units / step
   prove floor * step <= units < (floor + 1) * step
   bits_spell(shift, floor)
-  bits_spell(shift, floor + 1)
   below = shift * (1 << 52) + floor
   bits = shift * (1 << 52) + digits
-  prove magnitude_of(below) * divisor == floor * step
   prove magnitude_of(below + 1) * divisor == (floor + 1) * step
   capped = min(bits, infinity_bits)
   prove every other in 0..=infinity_bits {
@@ -148,12 +140,7 @@ proof fn signed_wins(number: F64, other: F64, bits: Int, units: Int, divisor: In
   }
 
   if other.is_nan() { return }
-  theirs = Int(other.bits()) % (1 << 63)
-  prove theirs <= infinity_bits
-  prove theirs == bits or wins(bits, theirs, max(units, -units), divisor)
   prove bits == 0 or wins(bits, 0, max(units, -units), divisor)
-  if theirs > 0 { magnitude_grows(0, theirs) }
-  if bits > 0 { magnitude_grows(0, bits) }
 }
 
 pub proof fn units_keep_order(a: F64, b: F64) {
@@ -162,16 +149,8 @@ pub proof fn units_keep_order(a: F64, b: F64) {
   claim (a <= b) == (units_of(a) <= units_of(b))
 
   (first, second) = (Int(a.bits()) % (1 << 63), Int(b.bits()) % (1 << 63))
-  prove (a <= b) == (rank(a) <= rank(b))
   if first < second { magnitude_grows(first, second) }
   if second < first { magnitude_grows(second, first) }
-  if first > 0 { magnitude_grows(0, first) }
-}
-
-// How many F64s this one is above zero.
-spec fn rank(number: F64) -> Int {
-  bits = Int(number.bits())
-  if bits < 1 << 63 { bits } else { (1 << 63) - bits }
 }
 
 pub proof fn float_comes_back(number: F64, units: Int) {
@@ -179,7 +158,6 @@ pub proof fn float_comes_back(number: F64, units: Int) {
 
   claim number.is_finite() and units_of(number) == units
 
-  prove units_of(number) == units
   prove every other: F64 {
     if other.is_finite() and units_of(other) == units { number.is_finite() }
   } by {
@@ -193,8 +171,6 @@ proof fn float_is_in_range(number: F64) {
 
   claim is_in_range(units_of(number))
 
-  prove units_of(F64.max_value()) == largest() and units_of(-F64.max_value()) == -largest()
-
   units_keep_order(number, F64.max_value())
   units_keep_order(-F64.max_value(), number)
 }
@@ -203,10 +179,6 @@ proof fn int_is_in_range(number: Int) {
   require -(1 << 63) <= number < 1 << 63
 
   claim is_in_range(number * power(2, fraction_bits))
-
-  big.power_of_two_is_shift(63)
-  big.exponents_add(2, fraction_bits, 63)
-  big.power_of_two_is_monotonic(fraction_bits + 63, largest_shift)
 }
 
 // Rounding never takes a number past an F64.
@@ -217,7 +189,6 @@ pub proof fn nearest_keeps_order(number: F64, units: Int, divisor: Int, bound: F
   claim if units <= units_of(bound) * divisor { number <= bound }
 
   units_keep_order(bound, number)
-  units_keep_order(number, bound)
 }
 
 pub proof fn nearest_is_finite(number: F64, units: Int, divisor: Int) {

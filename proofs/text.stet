@@ -18,15 +18,7 @@ proof fn text_reads_back(text: Str, units: Integer, numerator: Integer, unused: 
   size = max(numerator.value(), -numerator.value())
   range_is_short(size)
   digits_are_few(size, 2200)
-  prove digits.size <= 2201 and every c in digits { c != '/' }
-  if places == 0 {
-    prove text.cut_text("/2^").1 is none by { is_not_cut(text) }
-  } else {
-    is_cut(text, digits, signed_decimal(places))
-    int_reads_back(places, 0)
-  }
-
-  prove Integer.parse_decimal(text.cut_text("/2^").0) == numerator
+  if places > 0 { is_cut(text, digits, signed_decimal(places)) }
 }
 
 proof fn divides_exactly(units: Int, step: Int, quotient: Int) {
@@ -34,21 +26,12 @@ proof fn divides_exactly(units: Int, step: Int, quotient: Int) {
   require quotient * step <= units < (quotient + 1) * step
 
   claim quotient * step == units and max(quotient, -quotient) <= max(units, -units)
-
-  exact = max(units, -units) / step
-  prove exact * step == max(units, -units)
-  prove quotient == if units < 0 { -exact } else { exact }
 }
 
 proof fn range_is_short(size: Int) {
   require size <= largest() * (1 << 62)
 
   claim size < power(2, 2200)
-
-  big.power_of_two_is_shift(62)
-  big.exponents_add(2, largest_shift, 62)
-  big.exponents_add(2, largest_shift + 62, 62)
-  big.power_of_two_is_monotonic(largest_shift + 124, 2200)
 }
 
 proof fn digits_are_few(number: Int, bits: Int) {
@@ -59,26 +42,9 @@ proof fn digits_are_few(number: Int, bits: Int) {
   if number >= 10 { digits_are_few(number / 10, bits - 1) }
 }
 
-proof fn is_not_cut(text: Str) {
-  require every c in text.bytes { c != '/' }
-
-  claim text.cut_text("/2^").1 is none
-
-  (before, after) = text.cut_text("/2^")
-  prove after is none or text[before.size] == '/'
-}
-
 proof fn is_cut(text: Str, digits: [u8], rest: [u8]) {
   require text == digits + "/2^" + rest, every c in digits { c != '/' }
 
   claim text.cut_text("/2^").0 == digits
   claim text.cut_text("/2^").1 is some(after) and after == rest
-
-  prove appears_at(text, "/2^", digits.size)
-  prove text.is_boundary(digits.size) and text.is_boundary(digits.size + 3)
-
-  before = text.cut_text("/2^").0
-  prove text.cut_text("/2^").1 is not none
-  prove text[before.size] == '/'
-  prove before.size == digits.size
 }
