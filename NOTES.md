@@ -17,6 +17,9 @@
 4. No time is counted twice: summaries that overlap are refused, and so is a sample from the past.
 5. The area above the baseline counts only what's above it, and a dip never takes any away.
 6. A sample that's refused changes nothing.
+7. An average is never outside the levels that were recorded.
+8. Every summary that's stored can be read back as it was.
+9. No call panics.
 
 ## Other rules that a user would notice
 - Several samples may share an instant. The level arrives at the first and goes on from the last.
@@ -29,4 +32,4 @@
   silence. It's also refused if a level or an area is beyond what finite levels give, or if the area
   above the baseline is negative or less than the whole area implies.
 - Where two refusals apply, `NotFinite` comes before `OutOfOrder`, and `:different_settings` before
-  `:overlap`. An overlap holds the receiver's span, and then the other's.
+  `:overlap`.

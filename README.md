@@ -41,7 +41,7 @@ demo/main.stet is a longer example, with a sloping level and a stored summary.
 | `add(at, level)`, `add_int(at, level)` | Records an F64 or an Int at a Moment. Fails with `OutOfOrder` if that's before the latest sample, or with `NotFinite`. |
 | `totals` | The totals from the first sample to the last. |
 | `totals_until(now)` | The same, with the last level held until `now` if that's within the allowed silence. Fails with `OutOfOrder` if `now` is before the latest sample. |
-| `join(other)` | Returns the summary of both, including the stretch between them. Fails with `:overlap` or `:different_settings`. |
+| `join(other)` | Returns the summary of both, including the stretch between them. Fails with `:different_settings`, or with `:overlap`, which holds this summary's span and then the other's. |
 | `span()`, `settings()` | The times of the first and last samples, and the settings it was made with. |
 
 | On `Totals` | What it is |
@@ -61,19 +61,46 @@ beyond an F64's range is an infinity. The only earlier rounding is at a sloping 
 baseline, whose area goes down to a multiple of 2^-1075 level-microseconds (less than 10^-323).
 
 A summary's size doesn't grow with its samples, and is about a kilobyte for ordinary levels. Adding
-one took about 0.3 µs on the machine that this was written on, and over 1 µs at a crossing.
+one took about 0.3 µs on the machine that this was written on, and over 1 µs at a crossing. Reading
+an answer took about 0.1 µs.
 
 ## What's proved
+- No call panics, and every call on a `Summary` or its `Totals` ends. A negative `max_silence`, a
+  baseline that isn't finite and a `unit` that isn't positive are ruled out by their types, so they
+  would panic in your own code.
+- A level or a baseline goes in as its exact value. `average`, `area` and `area_above` each give the
+  F64 that's nearest to the exact quotient of the totals, with a tie going to the even one.
 - Each sample adds just the time and area since the one before, held or sloping, and just the part
-  of that area that's above the baseline. After too long a gap it adds nothing. `totals_until` adds
-  the last level by the same rule.
+  of that area that's above the baseline (rounded at a crossing, as above). After too long a gap it
+  adds nothing. `totals_until` adds the last level by the same rule.
+- Reporting a held level again between two samples changes nothing, unless it breaks a silence that
+  would have been too long.
+- The average of a series of F64s is never outside its lowest and highest levels.
 - Joining the summaries of a series' two parts gives exactly the summary of one pass, and the
-  grouping of several joins makes no difference (proved.stet).
-- A join is refused exactly when the spans overlap or the settings differ. A sample is refused
-  exactly when it's out of order or not finite, and then changes nothing.
-- The covered time is never more than the span, and the area above the baseline is never negative.
+  grouping of several joins makes no difference.
+- A join is refused exactly when the settings differ or the spans overlap. A sample is refused
+  exactly when it's not finite or out of order, and then changes nothing. Each failure is the first
+  of those that applies, and holds the right times or spans.
+- In every summary, even one that was read from altered text:
+  - The covered time is the whole span, or is short of it by more than `max_silence`. So it's the
+    whole span if there's no `max_silence`. If that's 0s, no time is covered.
+  - The levels and the average are finite.
+  - The area above the baseline is never negative, or less than it would be if dips were subtracted.
+- Every summary comes back unchanged from the record that it's stored as.
 
-These are about the exact numbers inside a summary, for calls that return. Converting levels and
-the baseline to those numbers, reading F64 answers from them, and saving a summary are only tested,
-by examples, round trips and a model that adds up thin slices of time. A stored summary is checked
-as it's read for times and signs that contradict each other, which can't catch every altered digit.
+The laws about several calls are in proved.stet. The proofs take the claims of Stet's std and big as
+given, and don't cover running out of memory.
+
+## What's only tested
+- Turning a stored summary's record into JSON or bytes and back, and reading text that an earlier
+  version wrote.
+- That any span and covered time which the reader accepts could come from some series. That's tried
+  against every series of up to 7 µs.
+- The wording of the failures' messages.
+
+The answers are also compared with two models: one adds up thin slices of time, and one works in
+exact fractions, on any levels and times.
+
+## What's checked at run time
+A stored summary is refused as it's read if it breaks a rule under "In every summary". That can't
+catch every altered digit: a level or an area that's wrong but within those rules is still read.
