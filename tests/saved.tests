@@ -115,3 +115,17 @@ test "a level or an area that no finite level could give is refused" {
   altered = text.replace("\"{field}\":\"{limit}\"", "\"{field}\":\"{beyond}\"")
   expect json.try_decode<Summary>(altered) is none
 }
+
+test "an area above a baseline that no level can exceed is refused" {
+  huge = F64.max_value()
+  text = json.encode(summarize([(0, huge), (1, huge)], Settings { baseline: -huge }))
+  altered = text.replace("\"baseline\":{json.encode(-huge)}", "\"baseline\":{json.encode(huge)}")
+  expect json.try_decode<Summary>(altered) is none
+}
+
+test "an area above the baseline is refused if the whole area says that the level never rose" {
+  lowest = -F64.max_value()
+  text = json.encode(summarize([(0, lowest), (1, lowest)]))
+  altered = text.replace(`"doubled_area_above":"0"`, `"doubled_area_above":"6000000"`)
+  expect json.try_decode<Summary>(altered) is none
+}
