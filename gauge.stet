@@ -92,6 +92,7 @@ pub type Summary { rules: Rules, ends: Ends?, pub readonly totals: Totals }
   }
 
   claim @totals.is_in_range()
+  claim @totals.is_possible_above(@rules.baseline.value())
 
 pub Summary is Equal
 
@@ -220,7 +221,7 @@ fn Rules.totals_between(self, from: Sample, to: Sample) -> Totals {
   claim if fixed.is_in_range(@baseline.value())
       and fixed.is_in_range(from.level.value())
       and fixed.is_in_range(to.level.value()) {
-    result.is_in_range()
+    result.is_in_range() and result.is_possible_above(@baseline.value())
   }
 
   gap = to.at - from.at
@@ -230,7 +231,9 @@ fn Rules.totals_between(self, from: Sample, to: Sample) -> Totals {
     :sloping => to.level
   }
 
-  Totals.of_segment(Segment { from: from.level, to: final_level, length: gap }, @baseline)
+  totals = Totals.of_segment(Segment { from: from.level, to: final_level, length: gap }, @baseline)
+  proof totals.line_is_possible(from.level.value(), final_level.value(), @baseline.value())
+  totals
 }
 
 // The claims above are written in terms of these definitions, which are never compiled.

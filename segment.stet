@@ -20,9 +20,9 @@ pub fn Segment.doubled_area_above(self, baseline: Integer) -> Integer {
 
   claim is_doubled_area_above_zero(result.value(), start, end, @length.micros())
 
-  // A dip never takes area away, and nothing counts as higher than the higher end.
+  // A dip never takes area away, and never adds any.
   claim result.value() >= max(start + end, 0) * @length.micros()
-  claim result.value() <= 2 * max(max(start, end), 0) * @length.micros()
+  claim result.value() <= (max(start, 0) + max(end, 0)) * @length.micros()
 
   (low, high) = if @from.compare(@to) <= 0 { (@from, @to) } else { (@to, @from) }
   if high.compare(baseline) <= 0 { return Integer.from_int(0) }
@@ -34,7 +34,7 @@ pub fn Segment.doubled_area_above(self, baseline: Integer) -> Integer {
   // only rounding before a total is read. It depends on this segment alone, so joins stay exact.
   dividend = peak.mul(peak).mul_int(@length.micros())
   area = dividend.div_rounded(high.sub(low), :floor) else never
-  proof triangle_exceeds_net_area(area.value(), max(start, end), -min(start, end), @length.micros())
+  proof triangle_is_bounded(area.value(), max(start, end), -min(start, end), @length.micros())
   area
 }
 
@@ -46,9 +46,10 @@ pub spec fn is_doubled_area_above_zero(area: Int, start: Int, end: Int, length: 
   area * (height + depth) <= height * height * length < (area + 1) * (height + depth)
 }
 
-proof fn triangle_exceeds_net_area(area: Int, height: Int, depth: Int, length: Int) {
+proof fn triangle_is_bounded(area: Int, height: Int, depth: Int, length: Int) {
   require height > 0, depth > 0, length >= 0
-  require height * height * length < (area + 1) * (height + depth)
+  require area * (height + depth) <= height * height * length < (area + 1) * (height + depth)
 
   claim area >= 0 and area >= (height - depth) * length
+  claim area <= height * length
 }

@@ -89,6 +89,14 @@ internal spec fn Totals.is_in_range(self) -> Bool {
     and fixed.is_quotient_in_range(@doubled_area_above.value(), 4 * @covered.micros())
 }
 
+// Of all the levels with a given whole area, the most is above the baseline if they're only ever
+// the highest F64 or the lowest. Whether these totals have no more above it than that.
+internal spec fn Totals.is_possible_above(self, baseline: Int) -> Bool {
+  area_above_lowest = @doubled_area.value() + 2 * fixed.largest() * @covered.micros()
+  2 * fixed.largest() * @doubled_area_above.value()
+    <= (fixed.largest() - baseline) * area_above_lowest
+}
+
 internal spec fn Totals.has_same_values(self, other: Totals) -> Bool {
   @covered == other.covered
     and @doubled_area.value() == other.doubled_area.value()
@@ -101,4 +109,35 @@ internal spec fn Totals.is_sum_of(self, a: Totals, b: Totals, c: Totals) -> Bool
       == a.doubled_area.value() + b.doubled_area.value() + c.doubled_area.value()
     and @doubled_area_above.value()
       == a.doubled_area_above.value() + b.doubled_area_above.value() + c.doubled_area_above.value()
+}
+
+internal proof fn Totals.line_is_possible(self, from: Int, to: Int, baseline: Int) {
+  spec length = @covered.micros()
+  spec heights = max(from - baseline, 0) + max(to - baseline, 0)
+
+  require length >= 0, @doubled_area.value() == (from + to) * length
+  require @doubled_area_above.value() <= heights * length
+
+  claim if fixed.is_in_range(baseline) and fixed.is_in_range(from) and fixed.is_in_range(to) {
+    @is_possible_above(baseline)
+  }
+
+  if not (fixed.is_in_range(baseline) and fixed.is_in_range(from) and fixed.is_in_range(to)) {
+    return
+  }
+
+  largest = fixed.largest()
+  level_is_possible(from, baseline, largest)
+  level_is_possible(to, baseline, largest)
+  prove 2 * largest * heights <= (largest - baseline) * (from + to + 2 * largest)
+  prove 2 * largest * heights * length <= (largest - baseline) * (from + to + 2 * largest) * length
+  prove 2 * largest * @doubled_area_above.value() <= 2 * largest * heights * length
+}
+
+proof fn level_is_possible(level: Int, baseline: Int, largest: Int) {
+  require -largest <= level <= largest, -largest <= baseline <= largest
+
+  claim 2 * largest * max(level - baseline, 0) <= (largest - baseline) * (level + largest)
+
+  prove (largest - level) * (baseline + largest) >= 0
 }

@@ -1,6 +1,6 @@
 import big { Integer }
 import bytes
-import gauge { Settings, Summary }
+import gauge { Baseline, Settings, Summary }
 import json
 import ./helpers { earliest, latest, second, summarize }
 
@@ -128,4 +128,29 @@ test "an area above the baseline is refused if the whole area says that the leve
   text = json.encode(summarize([(0, lowest), (1, lowest)]))
   altered = text.replace(`"doubled_area_above":"0"`, `"doubled_area_above":"6000000"`)
   expect json.try_decode<Summary>(altered) is none
+}
+
+// The next number that a stored summary can hold, after one such as "12" or "15/2^3".
+fn just_above(number: Str) -> Text {
+  (digits, power) = number.cut_text("/2^")
+  numerator = Integer.parse_decimal(digits) else panic("it's well formed")
+  places = (power else "0").to_int() else panic("it's well formed")
+  "{numerator.shl(1074 - places).add_int(1)}/2^1074"
+}
+
+// No other series with the same time and whole area has more above the baseline than this one.
+test "the most area that can be above a baseline is read, and any more is refused" (
+  baseline: Baseline,
+  time_at_highest: u32,
+  time_at_lowest: u32,
+) {
+  var summary = Summary.new(Settings { baseline })
+  summary.add(second(0), F64.max_value())
+  summary.add(second(0) + time_at_highest * 1us, -F64.max_value())
+  summary.add(second(0) + time_at_highest * 1us + time_at_lowest * 1us, 0.0)
+  expect json.try_decode<Summary>(json.encode(summary)) == summary
+
+  var saved = summary.stand_in()
+  saved.doubled_area_above = just_above(saved.doubled_area_above)
+  expect json.try_decode<Summary>(json.encode(saved)) is none
 }
