@@ -30,6 +30,6 @@
 - A negative level makes negative area.
 - A stored summary is refused unless some series has its span and covered time, under its allowed
   silence. It's also refused if a level or an area is beyond what finite levels give, or if the area
-  above the baseline is negative or less than the whole area implies.
+  above the baseline is negative, or is less or more than the baseline and the whole area allow.
 - Where two refusals apply, `NotFinite` comes before `OutOfOrder`, and `:different_settings` before
   `:overlap`.

@@ -86,6 +86,7 @@ an answer took about 0.1 µs.
     whole span if there's no `max_silence`. If that's 0s, no time is covered.
   - The levels and the average are finite.
   - The area above the baseline is never negative, or less than it would be if dips were subtracted.
+    Nor is it more than it would be if the whole area came from just the highest and lowest F64s.
 - Every summary comes back unchanged from the record that it's stored as.
 
 The laws about several calls are in proved.stet. The proofs take the claims of Stet's std and big as

@@ -82,7 +82,13 @@ fn nearest_bits(units: Nat, divisor: Nat) -> Int {
 pub fn fits(units: Integer, divisor: Int = 1) -> Bool {
   claim result == is_quotient_in_range(units.value(), divisor)
 
-  units.abs().compare(Integer.from_int(largest_digits).shl(largest_shift).mul_int(divisor)) <= 0
+  units.abs().compare(from_largest_float().mul_int(divisor)) <= 0
+}
+
+pub fn from_largest_float() -> Integer {
+  claim result.value() == largest()
+
+  Integer.from_int(largest_digits).shl(largest_shift)
 }
 
 // Writes a number exactly, as in "12" or "-15/2^3".

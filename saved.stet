@@ -43,6 +43,7 @@ pub Summary is StandIn {
       try Duration.checked_from_micros(saved.covered_us),
       try fixed.from_text(saved.doubled_area),
       try fixed.from_text(saved.doubled_area_above),
+      empty.rules.baseline,
     )
 
     if saved.first is none and saved.last is none and totals.covered == 0s { return empty }
@@ -50,9 +51,6 @@ pub Summary is StandIn {
     first = try (try saved.first).sample()
     last = try (try saved.last).sample()
     if not empty.rules.can_cover(totals.covered, last.at - first.at) { return none }
-
-    net_above = totals.doubled_area.sub(empty.rules.baseline.mul_int(2 * totals.covered.micros()))
-    if totals.doubled_area_above.compare(net_above) < 0 { return none }
     Summary { ..empty, ends: Ends { first, last }, totals }
   }
 }

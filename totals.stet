@@ -50,17 +50,39 @@ internal fn Totals.zero() -> Totals {
   Totals { covered: 0s, doubled_area: Integer.from_int(0), doubled_area_above: Integer.from_int(0) }
 }
 
-// Returns none for what's negative and can't be, or for more area than that time could hold.
+// Returns none for a negative time, or for areas that finite levels couldn't give in that time.
 internal fn Totals.checked(
   covered: Duration,
   take doubled_area: Integer,
   take doubled_area_above: Integer,
+  baseline: Integer,
 ) -> Totals? {
-  if covered < 0s or doubled_area_above.negative { return none }
-  if not fixed.fits(doubled_area, 2 * covered.micros()) { return none }
+  proved require fixed.is_in_range(baseline.value())
 
-  // From the lowest baseline up to the highest level is twice the largest F64.
-  if not fixed.fits(doubled_area_above, 4 * covered.micros()) { return none }
+  spec totals = old Totals { covered, doubled_area, doubled_area_above }
+
+  claim if result is some(checked) { checked == totals }
+  claim (result is not none)
+    == (covered >= 0s
+      and totals.is_in_range()
+      and totals.is_possible_above(baseline.value())
+      and totals.doubled_area_above.value() >= 0
+      and totals.doubled_area_above.value()
+        >= totals.doubled_area.value() - 2 * baseline.value() * covered.micros())
+
+  proof totals.possible_is_in_range(baseline.value())
+  doubled_time = 2 * covered.micros()
+  if covered < 0s or not fixed.fits(doubled_area, doubled_time) { return none }
+
+  // There's least above the baseline if the level is steady,
+  net_above = doubled_area.sub(baseline.mul_int(doubled_time))
+  if doubled_area_above.sign() < 0 or doubled_area_above.compare(net_above) < 0 { return none }
+
+  // and most if it's only ever the highest F64 or the lowest.
+  largest = fixed.from_largest_float()
+  area_above_lowest = doubled_area.add(largest.mul_int(doubled_time))
+  scaled_above = doubled_area_above.mul(largest).mul_int(2)
+  if scaled_above.compare(largest.sub(baseline).mul(area_above_lowest)) > 0 { return none }
   Totals { covered, doubled_area, doubled_area_above }
 }
 
@@ -140,4 +162,19 @@ proof fn level_is_possible(level: Int, baseline: Int, largest: Int) {
   claim 2 * largest * max(level - baseline, 0) <= (largest - baseline) * (level + largest)
 
   prove (largest - level) * (baseline + largest) >= 0
+}
+
+proof fn Totals.possible_is_in_range(self, baseline: Int) {
+  spec is_possible = @is_possible_above(baseline)
+    and fixed.is_quotient_in_range(@doubled_area.value(), 2 * @covered.micros())
+
+  require fixed.is_in_range(baseline)
+
+  claim if is_possible and @doubled_area_above.value() >= 0 { @is_in_range() }
+
+  if not is_possible { return }
+  largest = fixed.largest()
+  area_above_lowest = @doubled_area.value() + 2 * largest * @covered.micros()
+  prove (largest - baseline) * area_above_lowest <= 2 * largest * area_above_lowest
+  prove @doubled_area_above.value() <= area_above_lowest
 }
