@@ -87,7 +87,8 @@ an answer took about 0.1 µs.
   - The levels and the average are finite.
   - The area above the baseline is never negative, or less than it would be if dips were subtracted.
     Nor is it more than it would be if the whole area came from just the highest and lowest F64s.
-- Every summary comes back unchanged from the record that it's stored as.
+- Every summary comes back unchanged from the record that it's stored as. Any other record is
+  either refused or read just as it stands: none of its fields is dropped or replaced by a default.
 
 The laws about several calls are in proved.stet. The proofs take the claims of Stet's std and big as
 given, and don't cover running out of memory.

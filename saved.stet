@@ -38,6 +38,9 @@ pub Summary is StandIn {
   fn from_stand_in(take saved: SavedSummary) -> Summary? {
     claim terminates
 
+    // A damaged record may be refused, but no part of it is dropped or replaced by a default.
+    claim if result is some(summary) { (old saved).describes(summary) }
+
     empty = Summary.new(try saved.settings())
     totals = try Totals.checked(
       try Duration.checked_from_micros(saved.covered_us),
@@ -78,6 +81,31 @@ fn SavedSample.sample(self) -> Sample? {
   level = try fixed.from_text(@level)
   if not fixed.fits(level) { return none }
   Sample { at: try Moment.checked_from_micros(@at_us), level }
+}
+
+spec fn SavedSummary.describes(self, summary: Summary) -> Bool {
+  @shape == summary.rules.shape
+    and @max_silence_us == summary.rules.max_silence.map(limit => limit.micros())
+    and fixed.units_of(@baseline) == summary.rules.baseline.value()
+    and @covered_us == summary.totals.covered.micros()
+    and spells(@doubled_area, summary.totals.doubled_area)
+    and spells(@doubled_area_above, summary.totals.doubled_area_above)
+    and if summary.ends is some(ends) {
+      @first is some(first)
+        and first.describes(ends.first)
+        and @last is some(last)
+        and last.describes(ends.last)
+    } else {
+      @first is none and @last is none
+    }
+}
+
+spec fn SavedSample.describes(self, sample: Sample) -> Bool {
+  @at_us == sample.at.micros() and spells(@level, sample.level)
+}
+
+spec fn spells(text: Str, number: Integer) -> Bool {
+  fixed.from_text(text) is some(written) and written.value() == number.value()
 }
 
 // None of the reader's checks refuses a real summary, and nothing is lost on the way.

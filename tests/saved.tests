@@ -1,6 +1,6 @@
 import big { Integer }
 import bytes
-import gauge { Baseline, Settings, Summary }
+import gauge { Baseline, SavedSummary, Settings, Summary }
 import json
 import ./helpers { earliest, latest, second, summarize }
 
@@ -48,6 +48,19 @@ test "a summary that contradicts itself is refused" {
   )
 
   expect json.try_decode<Summary>(stored.replace(good, bad)) is none
+}
+
+test "a summary that has lost a part is refused, and isn't read as empty or as zero" {
+  var saved = summarize(each<List<(Int, F64)>>([(0, 0.0)], [(0, 0.0), (10, 0.0)])).stand_in()
+  match each(0..5) {
+    0 => saved.first = none
+    1 => saved.last = none
+    2 => saved = SavedSummary { ..saved, first: none, last: none, covered_us: 10_000_000 }
+    3 => saved.doubled_area = ""
+    else => saved.doubled_area_above = ""
+  }
+
+  expect json.try_decode<Summary>(json.encode(saved)) is none
 }
 
 // A stored summary of a level of 0, whose areas therefore fit any times. These are in microseconds.
