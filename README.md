@@ -94,8 +94,8 @@ The laws about several calls are in proved.stet. The proofs take the claims of S
 given, and don't cover running out of memory.
 
 ## What's only tested
-- Turning a stored summary's record into JSON or bytes and back, and reading text that an earlier
-  version wrote.
+- Turning a stored summary's record into JSON or bytes and back, and reading either as an earlier
+  version wrote it.
 - That any span and covered time which the reader accepts could come from some series. That's tried
   against every series of up to 7 µs.
 - The wording of the failures' messages.

@@ -1,5 +1,6 @@
 import big { Integer }
 import bytes
+import codec
 import gauge { Baseline, SavedSummary, Settings, Summary }
 import json
 import ./helpers { earliest, latest, second, summarize }
@@ -14,6 +15,22 @@ test "a stored summary can be joined later" {
   expect json.encode(summarize([(0, 0.0), (10, 2.5)], settings)) == stored
   expect json.decode<Summary>(stored).join(summarize([(20, 0.1)], settings))
     == summarize([(0, 0.0), (10, 2.5), (20, 0.1)], settings)
+}
+
+test "an empty summary that an earlier version stored is still read" {
+  text = `{"shape":"held","baseline":0,"covered_us":0,"doubled_area":"0","doubled_area_above":"0"}`
+  expect json.decode<Summary>(text) == Summary.new()
+}
+
+const stored_hex = "880e081a0ae544ba75c090f8bb89e7cdfe4130581c2d36373535333939343431303535373433"
+  + "3938343337352f325e3437c00fa0e20000000000002440822245447c00553336303238373937"
+  + "30313839363339372f325e3535822245447c1b002d310141331b00a3e1111b002d3101"
+
+test "bytes that an earlier version stored are still read, unless they're cut short" {
+  sample = codec.from_hex(stored_hex) else panic("it's hex")
+  settings = Settings { max_silence: 5m, baseline: 10.0 }
+  expect bytes.try_decode<Summary>(sample) == summarize([(0, 0.1), (10, -2.5), (20, 3.0)], settings)
+  for size in 0..sample.size { expect bytes.try_decode<Summary>(sample[..size]) is none }
 }
 
 test "a summary reads back exactly" (settings: Settings, steps: [(u32, F64)]) {
