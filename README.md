@@ -51,14 +51,17 @@ demo/main.stet is a longer example, with a sloping level and a stored summary.
 | `area(unit = 1s)` | The area beneath the levels. With `1h`, kW gives kWh. |
 | `area_above(unit = 1s)` | The area above the baseline. Segments are split where they cross it. |
 
-Join only neighbors: once Monday is joined to Wednesday, Tuesday overlaps the result. To keep a
-summary for later, write it with `json.encode` or `bytes.encode`.
+Join only neighbors. If Monday is joined to Wednesday, all of Tuesday is filled in as a gap between
+two samples would be, unless `max_silence` rules that out, and Tuesday's own summary then overlaps
+the result. To keep a summary for later, write it with `json.encode` or `bytes.encode`.
 
 ## Accuracy and cost
 Totals are kept as big integers, so they can't drift or overflow, and joins are exact for every
 level and both shapes. An answer is rounded to the nearest F64 when you read it, which for an area
 beyond an F64's range is an infinity. The only earlier rounding is at a sloping crossing of the
 baseline, whose area goes down to a multiple of 2^-1075 level-microseconds (less than 10^-323).
+Those losses add up. At levels near 10^-323 they can be the whole of `area_above`, and at any level
+they can send a total that's halfway between two F64s to the lower one.
 
 A summary's size doesn't grow with its samples, and is about a kilobyte for ordinary levels. Adding
 one took about 0.3 µs on the machine that this was written on, and over 1 µs at a crossing. Reading
@@ -75,9 +78,10 @@ an answer took about 0.1 µs.
   adds nothing. `totals_until` adds the last level by the same rule.
 - Reporting a held level again between two samples changes nothing, unless it breaks a silence that
   would have been too long.
-- The average of a series of F64s is never outside its lowest and highest levels.
+- The average of a series of F64s is never outside its lowest and highest levels. That of Ints
+  beyond 2^53 can be, since it's rounded to an F64.
 - Joining the summaries of a series' two parts gives exactly the summary of one pass, and the
-  grouping of several joins makes no difference.
+  grouping of several joins makes no difference if the parts are kept in order.
 - A join is refused exactly when the settings differ or the spans overlap. A sample is refused
   exactly when it's not finite or out of order, and then changes nothing. Each failure is the first
   of those that applies, and holds the right times or spans.

@@ -39,3 +39,31 @@ test "a summary remembers its settings" (settings: Settings) {
 
 expect Summary.new().join(Summary.new(Settings { baseline: 1.0 })) fails :different_settings
 expect Summary.new().join(Summary.new(Settings { baseline: -0.0 })) == Summary.new()
+
+// Each of these six crossings has 1/6 of `peak` level-microseconds above zero, which isn't exact.
+fn sawtooth(peak: F64) -> Summary {
+  var summary = Summary.new(Settings { shape: :sloping })
+  for i in 0..=6 {
+    summary.add(second(0) + i * 1us, if i % 2 == 0 { -2.0 * peak } else { peak })
+  }
+
+  summary
+}
+
+test "what crossings round away doesn't show at ordinary levels" {
+  peak = each(1e-300, 0.1, 1.0, 1e300)
+  expect sawtooth(peak).totals.area_above(1us) == peak
+}
+
+test "what crossings round away can be the whole area of the smallest levels" {
+  expect sawtooth(F64.from_bits(1)).totals.area_above(1us) == 0.0
+}
+
+test "what crossings round away turns an exact tie downward" {
+  var summary = sawtooth(1.0)
+  summary.add_int(second(0) + 6us, (1 << 53) + 2)
+  summary.add_int(second(0) + 7us, (1 << 53) + 2)
+
+  // The true area is 2^53 + 3, which is halfway between this and the even F64 above it.
+  expect summary.totals.area_above(1us) == F64((1 << 53) + 2)
+}

@@ -84,6 +84,12 @@ test "Ints that no F64 could tell apart are kept exactly" {
   expect summary.totals.area() == -1.0
 }
 
+test "a steady Int averages to its nearest F64" (level: Int) {
+  var summary = Summary.new()
+  for at in 0..3 { summary.add_int(second(at), level) }
+  expect summary.totals.average() == F64(level)
+}
+
 test "the largest level can last for all of time" {
   var summary = Summary.new()
   summary.add(earliest, F64.max_value())
