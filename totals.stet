@@ -143,25 +143,6 @@ internal proof fn Totals.line_is_possible(self, from: Int, to: Int, baseline: In
   claim if fixed.is_in_range(baseline) and fixed.is_in_range(from) and fixed.is_in_range(to) {
     @is_possible_above(baseline)
   }
-
-  if not (fixed.is_in_range(baseline) and fixed.is_in_range(from) and fixed.is_in_range(to)) {
-    return
-  }
-
-  largest = fixed.largest()
-  level_is_possible(from, baseline, largest)
-  level_is_possible(to, baseline, largest)
-  prove 2 * largest * heights <= (largest - baseline) * (from + to + 2 * largest)
-  prove 2 * largest * heights * length <= (largest - baseline) * (from + to + 2 * largest) * length
-  prove 2 * largest * @doubled_area_above.value() <= 2 * largest * heights * length
-}
-
-proof fn level_is_possible(level: Int, baseline: Int, largest: Int) {
-  require -largest <= level <= largest, -largest <= baseline <= largest
-
-  claim 2 * largest * max(level - baseline, 0) <= (largest - baseline) * (level + largest)
-
-  prove (largest - level) * (baseline + largest) >= 0
 }
 
 proof fn Totals.possible_is_in_range(self, baseline: Int) {
@@ -171,10 +152,4 @@ proof fn Totals.possible_is_in_range(self, baseline: Int) {
   require fixed.is_in_range(baseline)
 
   claim if is_possible and @doubled_area_above.value() >= 0 { @is_in_range() }
-
-  if not is_possible { return }
-  largest = fixed.largest()
-  area_above_lowest = @doubled_area.value() + 2 * largest * @covered.micros()
-  prove (largest - baseline) * area_above_lowest <= 2 * largest * area_above_lowest
-  prove @doubled_area_above.value() <= area_above_lowest
 }
