@@ -1,24 +1,14 @@
 # Notes
 
 ## Open questions about the spec
-- **Must "adjacent" summaries touch?** Taken as no. A summary spans its first sample to its last, and
-  a join treats the stretch between two summaries as one pass would: covered if it's within the
-  allowed silence, and uncovered if not. So a summary that belongs between two that were already
-  joined is refused as an overlap. There's no allowed silence by default, so joining Monday to
-  Wednesday then counts Tuesday as covered. The alternative is to make callers choose a limit.
-- **Do spans that share only an instant overlap?** Taken as no, since no time is counted twice.
-  If both lie wholly in that instant, nothing says which came first. The receiver's samples are
-  taken to, so the wrong receiver leaves the wrong level held. The alternative is to refuse, and
-  then not every cut of a series could be joined.
-- **Is any part of a long gap covered?** Taken as no: not even its first stretch, up to the allowed
-  silence. A gap of exactly the allowed silence is covered.
-- **Does time below the baseline take away from the area above it?** Taken as no. It adds nothing.
-- **Must a stored summary notice damage?** Taken as no: that's left to whatever stores it. A changed
-  digit that leaves a possible summary is read. The alternative is a checksum in the stored form.
-- **Must the area at a sloping crossing be exact?** Taken as no: it's rounded as README.md says. The
-  alternative is exact fractions, which would make a summary grow with its crossings.
+- **Must a stored report's periods add up to its summary?** Taken as no, beyond the checks that the
+  ticket lists and those below. So if a period's area is altered to another possible one, the report
+  is read, and its periods then disagree with its summary. The alternative is to refuse that where
+  the borders enclose every sample, which is the only time that the two have to be equal.
 
 ## Rules that must always hold
+Rules 1 to 9 hold for a summary, for a report, and for each of a report's periods.
+
 1. A level counts by how long it lasted, and not by how often it was reported.
 2. Joining the summaries of neighboring spans gives exactly what one pass would have given.
 3. A gap longer than the allowed silence adds no covered time and no area.
@@ -28,8 +18,21 @@
 7. An average is never outside the levels that were recorded, taking each as its nearest F64.
 8. Every summary that's stored can be read back as it was.
 9. No call panics.
+10. Cutting neither loses nor invents anything. The totals between two borders are exactly the same
+    whatever other borders the report has. If the two enclose every sample, they're exactly the
+    plain summary's.
 
 ## Other rules that a user would notice
+- Summaries needn't touch to be joined. The stretch between them is treated as one pass would treat
+  it, so a summary that belongs between two that were already joined is refused as an overlap.
+- The allowed silence is optional, and there's no limit by default.
+- Spans that share only an instant don't overlap. If both lie wholly in that instant, the receiver's
+  samples come first.
+- No part of a gap that's too long is covered, not even its first stretch. A gap of exactly the
+  allowed silence is covered.
+- Time below the baseline adds nothing to the area above it, and takes nothing away.
+- Nothing that's stored has a checksum. A changed digit that leaves possible totals is read.
+- The area at a sloping crossing of the baseline is rounded down, so that a summary doesn't grow.
 - Several samples may share an instant. The level arrives at the first and goes on from the last.
 - Either summary may be the receiver of a join.
 - An empty summary joins with any that has the same settings, and changes nothing.
@@ -40,3 +43,24 @@
   above the baseline is negative, or is less or more than the baseline and the whole area allow.
 - Where two refusals apply, `NotFinite` comes before `OutOfOrder`, and `:different_settings` before
   `:overlap`.
+
+### Reports
+- A report needs two or more borders, which strictly increase. Each two neighbors bound a period.
+- It takes and refuses the same samples as a summary, even outside its borders. Only the time inside
+  a period counts for that period, and one with nothing covered is still listed.
+- A border isn't a sample. A held level carries across it, a slope is cut where it stands, and
+  silence is judged on the whole gap between two samples.
+- Held totals are exact. A cut through a slope may round an area, by less than 10^-323
+  level-microseconds.
+- Totals are given only from one border to a later one. The refusals, in order, are a start that
+  isn't a border, an end that isn't one, an end that isn't after the start, and `OutOfOrder`.
+- As of a given time, the last level is held flat as for a summary. The silence is judged up to that
+  time, even if it's after the periods that were asked for.
+- A join shares the stretch between two reports among the periods that it crosses. The refusals, in
+  order, are different settings, different borders, and overlap of the samples' spans.
+- A stored report is refused for bad borders, for a summary that would be refused alone, or unless
+  it has one set of totals for each period. It's refused if a period covers negative time, or more
+  than it shares with the samples' span, or if the periods together cover more than the summary. A
+  period's areas are held to the same limits as a stored summary's.
+- A report's size grows with its periods, and not with its samples. Adding a sample doesn't walk
+  through periods that its gap doesn't touch.
