@@ -30,12 +30,33 @@ pub fn Segment.doubled_area_above(self, baseline: Integer) -> Integer {
   peak = high.sub(baseline)
   if low.compare(baseline) >= 0 { return peak.add(low.sub(baseline)).mul_int(@length.micros()) }
 
-  // What's above is a triangle, which lasts for peak / (high - low) of the segment. This is the
-  // only rounding before a total is read. It depends on this segment alone, so joins stay exact.
+  // What's above is a triangle, which lasts for peak / (high - low) of the segment. Its
+  // rounding depends on this segment alone, so joins stay exact.
   dividend = peak.mul(peak).mul_int(@length.micros())
   area = dividend.div_rounded(high.sub(low), :floor) else never
   proof triangle_is_bounded(area.value(), max(start, end), -min(start, end), @length.micros())
   area
+}
+
+// Returns the area from the segment's start to a cut, rounded down.
+pub fn Segment.doubled_area_until(self, cut: Duration) -> Integer {
+  require 0s <= cut <= @length, @length > 0s
+
+  time = cut.micros()
+  dividend = @to.sub(@from).mul_int(time).mul_int(time)
+  beyond_held = dividend.div_rounded(Integer.from_int(@length.micros()), :floor) else never
+  @from.mul_int(2 * time).add(beyond_held)
+}
+
+// Returns the part of that area that's above the baseline, for a segment that doesn't rise.
+pub fn Segment.doubled_area_above_until(self, cut: Duration, baseline: Integer) -> Integer {
+  require 0s <= cut <= @length, @length > 0s
+
+  // If it's below the baseline by the cut, there's no more above it to come.
+  fall = @from.sub(@to).mul_int(cut.micros())
+  headroom = @from.sub(baseline).mul_int(@length.micros())
+  if fall.compare(headroom) > 0 { return @doubled_area_above(baseline) }
+  @doubled_area_until(cut).sub(baseline.mul_int(2 * cut.micros()))
 }
 
 // Whether this is twice the area above zero of a line from start to end, rounded down.

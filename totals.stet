@@ -94,6 +94,37 @@ internal fn Totals.of_segment(segment: Segment, baseline: Integer) -> Totals {
   }
 }
 
+// Returns the totals of the piece of a segment between two cuts, which are timed from its start.
+//
+// A piece is the difference between the areas up to its two cuts, each of which is rounded by
+// itself. So pieces add up to exactly the same, wherever else the segment is cut.
+internal fn Totals.of_piece(
+  segment: Segment,
+  start: Duration,
+  end: Duration,
+  baseline: Integer,
+) -> Totals {
+  require 0s <= start <= end <= segment.length
+
+  if end - start == segment.length { return Totals.of_segment(segment, baseline) }
+
+  // Both areas are measured from the high end. Then they're rounded alike for as long as the line
+  // is above the baseline, and no piece has less above it than its whole area implies.
+  (line, near, far) = if segment.from.compare(segment.to) >= 0 {
+    (segment, start, end)
+  } else {
+    backward = Segment { from: segment.to, to: segment.from, length: segment.length }
+    (backward, segment.length - end, segment.length - start)
+  }
+
+  Totals {
+    covered: end - start,
+    doubled_area: line.doubled_area_until(far).sub(line.doubled_area_until(near)),
+    doubled_area_above: line.doubled_area_above_until(far, baseline)
+      .sub(line.doubled_area_above_until(near, baseline)),
+  }
+}
+
 internal fn Totals.plus(self, other: Totals) -> Totals {
   Totals {
     covered: @covered + other.covered,
