@@ -4,7 +4,7 @@ pub module
 
 must not panic
 
-part saved
+part report, saved
 
 import big { Integer }
 import bytes { Bytes }
@@ -224,16 +224,22 @@ fn Rules.totals_between(self, from: Sample, to: Sample) -> Totals {
     result.is_in_range() and result.is_possible_above(@baseline.value())
   }
 
-  gap = to.at - from.at
-  if @max_silence is some(limit) and gap > limit { return Totals.zero() }
-  final_level = match @shape {
-    :held => from.level
-    :sloping => to.level
-  }
-
-  totals = Totals.of_segment(Segment { from: from.level, to: final_level, length: gap }, @baseline)
-  proof totals.line_is_possible(from.level.value(), final_level.value(), @baseline.value())
+  segment = @segment_between(from, to) else return Totals.zero()
+  totals = Totals.of_segment(segment, @baseline)
+  proof totals.line_is_possible(segment.from.value(), segment.to.value(), @baseline.value())
   totals
+}
+
+// Returns the line from one sample to the next, or none if the gap is too long to be covered.
+fn Rules.segment_between(self, from: Sample, to: Sample) -> Segment? {
+  require from.at <= to.at
+
+  gap = to.at - from.at
+  if @max_silence is some(limit) and gap > limit { return none }
+  match @shape {
+    :held => Segment { from: from.level, to: from.level, length: gap }
+    :sloping => Segment { from: from.level, to: to.level, length: gap }
+  }
 }
 
 // The claims above are written in terms of these definitions, which are never compiled.

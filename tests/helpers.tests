@@ -1,4 +1,4 @@
-import gauge { Settings, Summary }
+import gauge { Period, Report, Settings, Summary }
 
 pub const earliest = Moment.checked_from_micros(-(1 << 59)) else panic("it's in range")
 pub const latest = Moment.checked_from_micros(1 << 59) else panic("it's in range")
@@ -11,3 +11,23 @@ pub fn summarize(samples: [(Int, F64)], settings: Settings = Settings {}) -> Sum
   for (at, level) in samples { summary.add(second(at), level) }
   summary
 }
+
+pub fn time(hour: Int, minute: Int = 0) -> Moment { Moment.epoch() + hour * 1h + minute * 1m }
+
+pub const morning: List<Moment> = [time(9), time(10), time(11), time(12)]
+
+pub fn report_of(
+  samples: [(Moment, F64)],
+  settings: Settings = Settings {},
+  borders: [Moment] = morning,
+) -> Report {
+  var report = Report.new(settings, borders)
+  for (at, level) in samples { report.add(at, level) }
+  report
+}
+
+pub fn covered_times(periods: [Period]) -> List<Duration> {
+  periods.map(period => period.totals.covered)
+}
+
+pub fn averages(periods: [Period]) -> List<F64?> { periods.map(period => period.totals.average()) }

@@ -1,0 +1,82 @@
+// Totals by period, such as by hour or by month, cut at the borders between the periods.
+part of gauge
+
+// The time between two neighboring borders, and the totals of what's covered in it.
+pub data Period { start: Moment, end: Moment, totals: Totals }
+
+// The second case holds the first two neighbors that don't increase.
+pub type BordersError = too_few | not_increasing(Moment, Moment)
+
+BordersError is Shown {
+  fn text(self) -> Text {
+    match self {
+      :too_few => "a report needs at least two borders"
+      :not_increasing(a, b) => "the border at {b} isn't after the one before it, at {a}"
+    }
+  }
+}
+
+// A series of samples, reduced to its summary and the totals of each period.
+pub type Report {
+  // The plain summary of all the samples, including any that are outside the borders.
+  pub readonly summary: Summary,
+  pub readonly borders: List<Moment>,
+  // Item i is for the period from border i to border i + 1.
+  totals: List<Totals>,
+}
+
+pub Report is Equal
+
+pub fn Report.new(settings: Settings, take borders: List<Moment>) -> Report fails BordersError {
+  if borders.size < 2 { fail :too_few }
+  for i in 1..borders.size {
+    if borders[i - 1] >= borders[i] { fail :not_increasing(borders[i - 1], borders[i]) }
+  }
+
+  totals = List.filled(borders.size - 1, Totals.zero())
+  Report { summary: Summary.new(settings), borders, totals }
+}
+
+// Records a level as Summary.add does. It may be before the first border or after the last.
+pub fn Report.add(edit self, at: Moment, level: F64) fails OutOfOrder | NotFinite {
+  exact = fixed.from_float(level) else fail NotFinite { at }
+  @add_sample(Sample { at, level: exact })
+}
+
+// The same as add, for an Int. It's exact even where an F64 couldn't hold the number.
+pub fn Report.add_int(edit self, at: Moment, level: Int) fails OutOfOrder {
+  @add_sample(Sample { at, level: fixed.from_int(level) })
+}
+
+fn Report.add_sample(edit self, sample: Sample) fails OutOfOrder {
+  previous = @summary.ends.map(ends => ends.last)
+  @summary.add_sample(sample)
+  if previous is some(last) { @summary.rules.share(edit @totals, @borders, last, sample) }
+}
+
+// Returns every period in order, even those in which nothing is covered.
+pub fn Report.periods(self) -> List<Period> {
+  List.filled_by(@totals.size, i => {
+    Period { start: @borders[i], end: @borders[i + 1], totals: @totals[i] }
+  })
+}
+
+// Adds the gap between two consecutive samples to the periods that it touches, and visits no
+// others.
+fn Rules.share(self, edit totals: [Totals], borders: [Moment], from: Sample, to: Sample) {
+  first = borders[1..].partition_point(end => end <= from.at)
+  for i in first..totals.size {
+    if borders[i] >= to.at { break }
+    totals[i] = totals[i].plus(@totals_within(from, to, borders[i], borders[i + 1]))
+  }
+}
+
+// Returns the totals of as much of the gap between two samples as lies from start to end.
+fn Rules.totals_within(self, from: Sample, to: Sample, start: Moment, end: Moment) -> Totals {
+  require from.at <= to.at, start <= end
+
+  segment = @segment_between(from, to) else return Totals.zero()
+  first_cut = (start - from.at).clamp(0s, segment.length)
+  last_cut = (end - from.at).clamp(0s, segment.length)
+  Totals.of_piece(segment, first_cut, last_cut, @baseline)
+}
