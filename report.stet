@@ -16,6 +16,18 @@ BordersError is Shown {
   }
 }
 
+// The second case holds the start that was asked for, and then the end.
+pub type RangeError = not_a_border(Moment) | end_not_after_start(Moment, Moment)
+
+RangeError is Shown {
+  fn text(self) -> Text {
+    match self {
+      :not_a_border(at) => "{at} isn't one of the report's borders"
+      :end_not_after_start(start, end) => "the end, {end}, isn't after the start, {start}"
+    }
+  }
+}
+
 // A series of samples, reduced to its summary and the totals of each period.
 pub type Report {
   // The plain summary of all the samples, including any that are outside the borders.
@@ -59,6 +71,20 @@ pub fn Report.periods(self) -> List<Period> {
   List.filled_by(@totals.size, i => {
     Period { start: @borders[i], end: @borders[i + 1], totals: @totals[i] }
   })
+}
+
+// Returns the totals from one border to a later one, such as a day's from its hours.
+pub fn Report.totals_between(self, start: Moment, end: Moment) -> Totals fails RangeError {
+  first = @position_of(start)
+  last = @position_of(end)
+  if last <= first { fail :end_not_after_start(start, end) }
+  Totals.sum_of(@totals[first..last])
+}
+
+fn Report.position_of(self, border: Moment) -> Int fails RangeError {
+  position = @borders.partition_point(other => other < border)
+  if @borders.get(position) != border { fail :not_a_border(border) }
+  position
 }
 
 // Adds the gap between two consecutive samples to the periods that it touches, and visits no

@@ -133,6 +133,12 @@ internal fn Totals.plus(self, other: Totals) -> Totals {
   }
 }
 
+internal fn Totals.sum_of(parts: [Totals]) -> Totals {
+  var sum = Totals.zero()
+  for part in parts { sum = sum.plus(part) }
+  sum
+}
+
 internal spec fn Totals.is_zero(self) -> Bool {
   @covered == 0s and @doubled_area.value() == 0 and @doubled_area_above.value() == 0
 }
