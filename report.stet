@@ -81,6 +81,30 @@ pub fn Report.totals_between(self, start: Moment, end: Moment) -> Totals fails R
   Totals.sum_of(@totals[first..last])
 }
 
+// Returns the periods with the last level held until `now`, as Summary.totals_until holds it.
+pub fn Report.periods_until(self, now: Moment) -> List<Period> fails OutOfOrder {
+  var periods = @periods()
+  for edit period in periods {
+    period.totals = period.totals.plus(@summary.held_within(now, period.start, period.end))
+  }
+
+  periods
+}
+
+// Returns the totals from one border to a later one, with the last level held until `now`.
+pub fn Report.totals_between_until(self, start: Moment, end: Moment, now: Moment) -> Totals
+    fails RangeError | OutOfOrder {
+  recorded = @totals_between(start, end)
+  recorded.plus(@summary.held_within(now, start, end))
+}
+
+// Returns what holding the last level until `now` adds to the time from start to end.
+fn Summary.held_within(self, now: Moment, start: Moment, end: Moment) -> Totals fails OutOfOrder {
+  ends = @ends else return Totals.zero()
+  if now < ends.last.at { fail OutOfOrder { at: now, latest: ends.last.at } }
+  @rules.totals_within(ends.last, Sample { ..ends.last, at: now }, start, end)
+}
+
 fn Report.position_of(self, border: Moment) -> Int fails RangeError {
   position = @borders.partition_point(other => other < border)
   if @borders.get(position) != border { fail :not_a_border(border) }
