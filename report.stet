@@ -28,6 +28,19 @@ RangeError is Shown {
   }
 }
 
+// An overlap holds the span of the receiver's samples, and then that of the other's.
+pub type ReportJoinError = different_settings | different_borders | overlap(Span, Span)
+
+ReportJoinError is Shown {
+  fn text(self) -> Text {
+    match self {
+      :different_settings => "the reports were made with different settings"
+      :different_borders => "the reports were made with different borders"
+      :overlap(a, b) => "{JoinError.overlap(a, b)}"
+    }
+  }
+}
+
 // A series of samples, reduced to its summary and the totals of each period.
 pub type Report {
   // The plain summary of all the samples, including any that are outside the borders.
@@ -109,6 +122,25 @@ fn Report.position_of(self, border: Moment) -> Int fails RangeError {
   position = @borders.partition_point(other => other < border)
   if @borders.get(position) != border { fail :not_a_border(border) }
   position
+}
+
+// Returns the report that one pass over the samples of both would have made, as Summary.join does.
+// The stretch between the two is shared among the periods that it crosses.
+pub fn Report.join(self, other: Report) -> Report fails ReportJoinError {
+  if @summary.rules != other.summary.rules { fail :different_settings }
+  if @borders != other.borders { fail :different_borders }
+  summary = @summary.join(other.summary) catch e {
+    :overlap(ours, theirs) = e else never
+    fail :overlap(ours, theirs)
+  }
+
+  ours = @summary.ends else return other
+  theirs = other.summary.ends else return self
+  (earlier, later) = if ours.last.at <= theirs.first.at { (ours, theirs) } else { (theirs, ours) }
+
+  var totals = List.filled_by(@totals.size, i => @totals[i].plus(other.totals[i]))
+  summary.rules.share(edit totals, @borders, earlier.last, later.first)
+  Report { summary, borders: @borders, totals }
 }
 
 // Adds the gap between two consecutive samples to the periods that it touches, and visits no
