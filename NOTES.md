@@ -1,10 +1,10 @@
 # Notes
 
 ## Open questions about the spec
-- **Must a stored report's periods add up to its summary?** Taken as no, beyond the checks that the
-  ticket lists and those below. So if a period's area is altered to another possible one, the report
-  is read, and its periods then disagree with its summary. The alternative is to refuse that where
-  the borders enclose every sample, which is the only time that the two have to be equal.
+- **May reading refuse more impossible reports than the ticket lists?** Taken as yes, where one would
+  break a rule below. So a period's areas are held to a stored summary's limits, and periods that
+  enclose every sample must add up to the summary (rule 10). Neither refuses a report that this
+  package wrote. The alternative is to read such a report, whose answers then disagree.
 
 ## Rules that must always hold
 Rules 1 to 9 hold for a summary, for a report, and for each of a report's periods.
@@ -61,6 +61,7 @@ Rules 1 to 9 hold for a summary, for a report, and for each of a report's period
 - A stored report is refused for bad borders, for a summary that would be refused alone, or unless
   it has one set of totals for each period. It's refused if a period covers negative time, or more
   than it shares with the samples' span, or if the periods together cover more than the summary. A
-  period's areas are held to the same limits as a stored summary's.
+  period's areas are held to the same limits as a stored summary's. If the borders enclose every
+  sample, the periods must add up to exactly the summary's totals.
 - A report's size grows with its periods, and not with its samples. Adding a sample doesn't walk
   through periods that its gap doesn't touch.

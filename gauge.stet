@@ -4,7 +4,7 @@ pub module
 
 must not panic
 
-part report, saved
+part report, saved, saved_report
 
 import big { Integer }
 import bytes { Bytes }

@@ -53,13 +53,16 @@ pub type Report {
 pub Report is Equal
 
 pub fn Report.new(settings: Settings, take borders: List<Moment>) -> Report fails BordersError {
+  check_borders(borders)
+  totals = List.filled(borders.size - 1, Totals.zero())
+  Report { summary: Summary.new(settings), borders, totals }
+}
+
+fn check_borders(borders: [Moment]) fails BordersError {
   if borders.size < 2 { fail :too_few }
   for i in 1..borders.size {
     if borders[i - 1] >= borders[i] { fail :not_increasing(borders[i - 1], borders[i]) }
   }
-
-  totals = List.filled(borders.size - 1, Totals.zero())
-  Report { summary: Summary.new(settings), borders, totals }
 }
 
 // Records a level as Summary.add does. It may be before the first border or after the last.

@@ -1,0 +1,87 @@
+// How a report is written as JSON or bytes. Its summary is written just as it would be alone.
+part of gauge
+
+pub data SavedReport is Json, Bytes {
+  summary: SavedSummary,
+  borders_us: List<Int>,
+  periods: List<SavedTotals>,
+}
+
+pub data SavedTotals { covered_us: Int, doubled_area: Text, doubled_area_above: Text }
+
+pub Report is StandIn {
+  fn stand_in(self) -> SavedReport {
+    SavedReport {
+      summary: @summary.stand_in(),
+      borders_us: @borders.map(border => border.micros()),
+      periods: @totals.map(totals => SavedTotals.of(totals)),
+    }
+  }
+
+  rejection = "isn't a valid gauge report"
+
+  fn from_stand_in(take saved: SavedReport) -> Report? {
+    summary = try Summary.from_stand_in(take saved.summary)
+    borders = try read_borders(saved.borders_us)
+    totals = try read_periods(saved.periods, summary.rules.baseline)
+    if not summary.can_be_cut_into(totals, borders) { return none }
+    Report { summary, borders, totals }
+  }
+}
+
+fn read_borders(saved: [Int]) -> List<Moment>? {
+  var borders = List<Moment>()
+  for micros in saved { borders.push(try Moment.checked_from_micros(micros)) }
+  check_borders(borders) catch _ { return none }
+  borders
+}
+
+fn read_periods(saved: [SavedTotals], baseline: Integer) -> List<Totals>? {
+  var totals = List<Totals>()
+  for period in saved { totals.push(try period.totals(baseline)) }
+  totals
+}
+
+// Whether the periods between these borders could have these totals.
+fn Summary.can_be_cut_into(self, totals: [Totals], borders: [Moment]) -> Bool {
+  if totals.size != borders.size - 1 { return false }
+
+  var sum = Totals.zero()
+  for i, period in totals {
+    if period.covered > @time_within(borders[i], borders[i + 1]) { return false }
+    if period.covered > @totals.covered - sum.covered { return false }
+    sum = sum.plus(period)
+  }
+
+  // Cutting loses nothing and invents nothing.
+  sum == @totals or not @lies_within(borders[0], borders[totals.size])
+}
+
+// Returns how much of the time from start to end is within the samples' span.
+fn Summary.time_within(self, start: Moment, end: Moment) -> Duration {
+  span = @span() else return 0s
+  max(min(end, span.end) - max(start, span.start), 0s)
+}
+
+// Whether no sample is before start or after end.
+fn Summary.lies_within(self, start: Moment, end: Moment) -> Bool {
+  span = @span() else return true
+  start <= span.start and span.end <= end
+}
+
+fn SavedTotals.of(totals: Totals) -> SavedTotals {
+  SavedTotals {
+    covered_us: totals.covered.micros(),
+    doubled_area: fixed.to_text(totals.doubled_area),
+    doubled_area_above: fixed.to_text(totals.doubled_area_above),
+  }
+}
+
+fn SavedTotals.totals(self, baseline: Integer) -> Totals? {
+  Totals.checked(
+    try Duration.checked_from_micros(@covered_us),
+    try fixed.from_text(@doubled_area),
+    try fixed.from_text(@doubled_area_above),
+    baseline,
+  )
+}

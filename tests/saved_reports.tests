@@ -1,0 +1,156 @@
+import bytes
+import codec
+import gauge { Report, SavedReport, Settings, Shape }
+import json
+import ./helpers { earliest, latest, report_of, time }
+
+const strict = Settings { max_silence: 30m }
+
+const samples: List<(Moment, F64)> = [
+  (time(9, 40), 6.0),
+  (time(10, 20), 8.0),
+  (time(10, 50), 2.0),
+  (time(11, 10), 2.0),
+]
+
+test "a stored report can be read back and carried on" {
+  begun = report_of(samples[..2], strict)
+  from_bytes = bytes.try_decode<Report>(bytes.encode(begun)) else panic("it was just written")
+  var report = each(json.decode<Report>(json.encode(begun)), from_bytes)
+  for (at, level) in samples[2..] { report.add(at, level) }
+  expect report == report_of(samples, strict)
+}
+
+// Users keep this text and these bytes, so a later version has to go on reading them.
+const stored = `{"summary":{"shape":"held","max_silence_us":1800000000,"baseline":0,`
+  + `"first":{"at_us":34800000000,"level":"6"},"last":{"at_us":40200000000,"level":"2"},`
+  + `"covered_us":3000000000,"doubled_area":"33600000000","doubled_area_above":"33600000000"},`
+  + `"borders_us":[32400000000,36000000000,39600000000,43200000000],"periods":[`
+  + `{"covered_us":0,"doubled_area":"0","doubled_area_above":"0"},`
+  + `{"covered_us":2400000000,"doubled_area":"31200000000","doubled_area_above":"31200000000"},`
+  + `{"covered_us":600000000,"doubled_area":"2400000000","doubled_area_above":"2400000000"}]}`
+
+const stored_hex = "838e0eb75798e1a3030e081a0acdfe41304130004b33313230303030303030304b3331323030"
+  + "3030303030301b00180d8f4a323430303030303030304a323430303030303030301b0046c323880e081a0ae5"
+  + "44ba75c090f8bb89e7cdfe4b33333630303030303030304b3333363030303030303030c00fa0e20000000000"
+  + "000000822245447c1c00dc3d1a084136822245447c1c00521b5c0941321b00d2496b1b005ed0b2eb0400c430"
+  + "8b070000000068c46108000000000c58380900000000b0eb0e0a000000"
+
+test "a report's stored text stays the same" {
+  expect json.encode(report_of(samples, strict)) == stored
+  expect json.decode<Report>(stored) == report_of(samples, strict)
+}
+
+test "a report's stored bytes are still read, unless they're cut short" {
+  sample = codec.from_hex(stored_hex) else panic("it's hex")
+  expect bytes.try_decode<Report>(sample) == report_of(samples, strict)
+  for size in 0..sample.size { expect bytes.try_decode<Report>(sample[..size]) is none }
+}
+
+test "a report reads back exactly" (settings: Settings, steps: [(u32, F64)]) {
+  var report = report_of([], settings), at = time(8, 30)
+  for (gap, level) in steps {
+    at += gap * 1us
+    if level.is_finite() { report.add(at, level) }
+  }
+
+  expect json.decode<Report>(json.encode(report)) == report
+  expect bytes.try_decode<Report>(bytes.encode(report)) == report
+}
+
+test "a report of extreme levels reads back, however its cuts were rounded" {
+  sizes = [F64.from_bits(1), F64.from_bits(4), F64.max_value()]
+  levels = [0.0] + sizes.flat_map(size => [size, -size])
+  settings = Settings { shape: each(Shape.all), baseline: each(levels) }
+  borders = [earliest] + List.filled_by(8, i => time(0) + i * 1us) + [latest]
+  (start, end) = each((time(0), time(0) + 7us), (earliest, latest))
+  for from in levels {
+    for to in levels {
+      report = report_of([(start, from), (end, to)], settings, borders)
+      expect Report.from_stand_in(report.stand_in()) == report
+    }
+  }
+}
+
+test "a stored report that contradicts itself is refused" {
+  (good, bad) = each(
+    (`{"covered_us":0,`, `{"covered_us":1260000000,`),
+    (`36000000000,39600000000`, `39600000000,36000000000`),
+    (`"level":"6"`, `"level":"6.5"`),
+  )
+
+  expect json.try_decode<Report>(stored.replace(good, bad)) is none
+}
+
+fn is_read(saved: SavedReport) -> Bool {
+  from_text = json.try_decode<Report>(json.encode(saved))
+  expect bytes.try_decode<Report>(bytes.encode(saved)) == from_text
+  from_text is not none
+}
+
+test "bad borders are refused, and so are totals for the wrong number of periods" {
+  var saved = report_of([]).stand_in()
+  expect is_read(saved)
+  match each(0..7) {
+    0 => saved = SavedReport { ..saved, borders_us: [], periods: [] }
+    1 => saved = SavedReport { ..saved, borders_us: [0], periods: [] }
+    2 => saved.borders_us[1] = saved.borders_us[0]
+    3 => saved.borders_us.swap(2, 3)
+    4 => saved.borders_us[3] = Int.max_value()
+    5 => saved.periods.truncate(2)
+    else => saved.periods.push(saved.periods[0])
+  }
+
+  expect not is_read(saved)
+}
+
+// Its span starts at 09:40 and runs past the last border, so its periods needn't add up to its
+// summary. They cover 0, 40 and 20 minutes, and the summary covers 80.
+fn overrunning() -> SavedReport {
+  minutes = [(9, 40), (10, 20), (10, 50), (11, 20), (12, 0), (12, 20)]
+  report_of(minutes.map(((hour, minute)) => (time(hour, minute), 0.0)), strict).stand_in()
+}
+
+fn is_read_covering(times: [Duration]) -> Bool {
+  var saved = overrunning()
+  for i, covered in times { saved.periods[i].covered_us = covered.micros() }
+  is_read(saved)
+}
+
+test "a period can't cover negative time, or more than it shares with the span" {
+  expect is_read_covering([20m, 60m, 0m]) and is_read_covering([0m, 0m, 60m])
+  expect not is_read_covering([-1us, 0m, 0m])
+  expect not is_read_covering([20m + 1us, 0m, 0m])
+  expect not is_read_covering([0m, 60m + 1us, 0m])
+  expect not is_read_covering([0m, 0m, 60m + 1us])
+}
+
+test "the periods can't together cover more than the summary" {
+  expect is_read_covering([20m, 40m, 20m])
+  expect not is_read_covering([20m, 40m, 20m + 1us])
+}
+
+test "a period's areas are held to the limits of a summary's" {
+  var saved = overrunning()
+  saved.periods[1].doubled_area = "-2"
+  expect is_read(saved)
+  match each(0..5) {
+    0 => saved.periods[1].doubled_area_above = "-1"
+    1 => saved.periods[1].doubled_area = "1"
+    2 => saved.periods[1].doubled_area = "-" + "9".repeat(400)
+    3 => saved.periods[1].doubled_area = ""
+    else => saved.periods[0].doubled_area = "-2"
+  }
+
+  expect not is_read(saved)
+}
+
+test "periods that enclose every sample must add up to the summary" {
+  (good, bad) = each(
+    (`"covered_us":600000000`, `"covered_us":599999999`),
+    (`"doubled_area":"2400000000"`, `"doubled_area":"2399999999"`),
+    (`"doubled_area_above":"2400000000"`, `"doubled_area_above":"2400000001"`),
+  )
+
+  expect json.try_decode<Report>(stored.replace(good, bad)) is none
+}
