@@ -1,7 +1,7 @@
 // Compares the package with a model that keeps every sample, and works in exact fractions. Unlike
 // the thin slices in model.tests, it takes any level, any time and any unit.
 import big { Integer }
-import gauge { Settings, Summary, TimeUnit, Totals }
+import gauge { Report, Settings, Summary, TimeUnit, Totals }
 import json
 import ./helpers { earliest, latest, second }
 
@@ -167,5 +167,143 @@ test "segments between extreme levels give the answers of exact fractions" {
       ]
       expect answers(summary_of(settings, readings).totals, 1us) == model(settings, readings, 1us)
     }
+  }
+}
+
+fn report_of(settings: Settings, readings: [Reading], borders: [Moment]) -> Report {
+  var report = Report.new(settings, borders)
+  for reading in readings {
+    match reading.level {
+      :whole(level) => report.add_int(reading.at, level)
+      :float(level) => report.add(reading.at, level)
+      :tenths(count) => report.add(reading.at, F64(count) / 10.0)
+    }
+  }
+
+  report
+}
+
+// The areas are in level-microseconds.
+data Exact { covered: Duration, area: Fraction, above: Fraction }
+
+// Cuts each line where it stands at the start and the end, and rounds nothing.
+fn period_model(settings: Settings, readings: [Reading], start: Moment, end: Moment) -> Exact {
+  baseline = exactly(settings.baseline)
+  var exact = Exact { covered: 0s, area: whole(0), above: whole(0) }
+  for i in 1..readings.size {
+    (from, to) = (readings[i - 1], readings[i])
+    (gap, enters, leaves) = (to.at - from.at, max(from.at, start), min(to.at, end))
+    if gap > (settings.max_silence else gap) or leaves <= enters { continue }
+
+    rise = if settings.shape == :held {
+      whole(0)
+    } else {
+      to.level.exact().minus(from.level.exact())
+    }
+
+    slope = rise.over(whole(gap.micros()))
+    first = from.level.exact().plus(slope.times(whole((enters - from.at).micros())))
+    last = from.level.exact().plus(slope.times(whole((leaves - from.at).micros())))
+    length = whole((leaves - enters).micros())
+    height = mean_above_zero(first.minus(baseline), last.minus(baseline))
+    exact.covered += leaves - enters
+    exact.area = exact.area.plus(first.plus(last).over(whole(2)).times(length))
+
+    // A crossing that isn't cut is rounded as it is in a summary.
+    above = height.times(length)
+    exact.above = exact.above.plus(if leaves - enters == gap { above.truncated() } else { above })
+  }
+
+  exact
+}
+
+// How far a stored area, such as "12" or "15/2^3", is from the exact one.
+fn error_of(doubled_area: Str, exact: Fraction) -> Fraction {
+  (digits, power) = doubled_area.cut_text("/2^")
+  numerator = Integer.parse_decimal(digits) else panic("it's well formed")
+  places = (power else "0").to_int() else panic("it's well formed")
+  Fraction { numerator, denominator: Integer.from_int(2).shl(places) }.minus(exact)
+}
+
+fn expect_exact_periods(settings: Settings, readings: [Reading], borders: [Moment]) {
+  ten_to_323 = Integer.parse_decimal("1" + "0".repeat(323)) else panic("it's well formed")
+  for i, period in report_of(settings, readings, borders).stand_in().periods {
+    exact = period_model(settings, readings, borders[i], borders[i + 1])
+    expect period.covered_us == exact.covered.micros()
+    errors = [
+      error_of(period.doubled_area, exact.area),
+      error_of(period.doubled_area_above, exact.above),
+    ]
+    for error in errors {
+      expect error.numerator.abs().mul(ten_to_323).compare(error.denominator) < 0
+      if settings.shape == :held { expect error.numerator.is_zero() }
+    }
+  }
+}
+
+type Times = List<Moment> where it.size <= 6
+
+fn as_borders(times: [Moment]) -> List<Moment> { Set.of(times).keys().sorted() }
+
+test "a period's areas are exact if it's held, and within 10^-323 if a slope is cut" (
+  settings: Settings,
+  unsorted: Readings,
+  times: Times,
+) {
+  borders = as_borders(times)
+  if borders.size < 2 { return }
+  expect_exact_periods(settings, unsorted.sorted_by(reading => reading.at.micros()), borders)
+}
+
+test "cuts between extreme levels are that close to exact fractions too" {
+  sizes = [F64.from_bits(1), F64.from_bits(4), 0.1, F64.max_value()]
+  levels = [0.0] + sizes.flat_map(size => [size, -size])
+  (start, end) = each((second(0), second(0) + 7us), (earliest, latest))
+  settings = Settings { shape: each(gauge.Shape.all), baseline: each(levels) }
+  borders = [earliest, second(0) + 1us, second(0) + 3us, second(0) + 4us, latest]
+  for from in levels {
+    for to in levels {
+      readings = [
+        Reading { at: start, level: :float(from) },
+        Reading { at: end, level: :float(to) },
+      ]
+      expect_exact_periods(settings, readings, borders)
+    }
+  }
+}
+
+test "the totals between two borders don't depend on the other borders" (
+  settings: Settings,
+  unsorted: Readings,
+  times: Times,
+) {
+  readings = unsorted.sorted_by(reading => reading.at.micros())
+  borders = as_borders([earliest, latest] + times)
+  report = report_of(settings, readings, borders)
+  expect report.summary == summary_of(settings, readings)
+  expect report.totals_between(earliest, latest) == report.summary.totals
+  for i, start in borders {
+    for end in borders[i + 1..] {
+      alone = report_of(settings, readings, [start, end])
+      expect report.totals_between(start, end) == alone.periods()[0].totals
+    }
+  }
+}
+
+test "a report as of now is one with its last level reported again" (
+  settings: Settings,
+  unsorted: Readings,
+  times: Times,
+  now: Moment,
+) {
+  readings = unsorted.filter(reading => reading.at <= now).sorted_by(reading => reading.at.micros())
+  last = readings.last() else return
+  borders = as_borders([earliest, latest] + times)
+  report = report_of(settings, readings, borders)
+  repeated = report_of(settings, readings + [Reading { ..last, at: now }], borders)
+  expect report.periods_until(now) == repeated.periods()
+  expect report.totals_between_until(earliest, latest, now) == report.summary.totals_until(now)
+  for end in borders[1..] {
+    expect report.totals_between_until(earliest, end, now) == repeated.totals_between(earliest, end)
   }
 }
