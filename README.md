@@ -1,7 +1,8 @@
 # gauge
 Time-weighted averages and areas of levels that are sampled irregularly, such as tank levels and
 queue lengths. Each level counts by how long it lasted, so the busy moments don't outweigh the quiet
-ones. Summaries of neighboring spans can be joined later.
+ones. Summaries of neighboring spans can be joined later, and a report gives the totals for each
+hour, shift or month.
 
 Add it to a Stet program with `stet add PATH/TO/THIS/FOLDER local/gauge`.
 
@@ -55,17 +56,84 @@ Join only neighbors. If Monday is joined to Wednesday, all of Tuesday is filled 
 two samples would be, unless `max_silence` rules that out, and Tuesday's own summary then overlaps
 the result. To keep a summary for later, write it with `json.encode` or `bytes.encode`.
 
+## Reports by period
+A summary spans only its first sample to its last, so one for each hour would lose the level that's
+carried into the hour. A `Report` takes the whole series and a list of borders, and cuts the totals
+there. A border isn't a sample: a held level carries across it, a slope is cut where it stands, and
+silence is judged on the whole gap between two samples. Periods may differ in length.
+
+```stet
+import local/gauge { Report, Settings }
+
+fn hours(start: Moment, days: Int) -> List<Moment> {
+  List.filled_by(days * 24 + 1, hour => start + hour * 1h)
+}
+
+fn main() {
+  settings = Settings { shape: :held }
+  january_1 = Moment.from_seconds(1_798_761_600)
+  february_1 = january_1 + 31 * 24h
+
+  var january = Report.new(settings, hours(january_1, 31))
+  january.add(january_1 - 30m, 4.0)  // Samples outside the borders are taken too.
+  january.add(january_1 + 45m, 20.0)
+  january.add(january_1 + 150m, 0.0)
+
+  // Prints 8, 20 and 10 for the first three hours. Nothing is covered in the rest yet.
+  for period in january.periods_until(january_1 + 3h) {
+    if period.totals.average() is some(average) { Console.print("{period.start}: {average}") }
+  }
+
+  (last_at, last_level) = (february_1 - 20m, 6.0)
+  january.add(last_at, last_level)
+
+  // Start February from January's last real sample, at the time that it was taken.
+  var february = Report.new(settings, hours(february_1, 28))
+  february.add(last_at, last_level)
+
+  // The first sample after the border goes to both, since it ends a gap that they share.
+  january.add(february_1 + 30m, 2.0)
+  february.add(february_1 + 30m, 2.0)
+
+  // Prints "2 level-hours, and then 3".
+  before = january.totals_between(february_1 - 24h, february_1)
+  after = february.totals_between(february_1, february_1 + 24h)
+  Console.print("{before.area(1h)} level-hours, and then {after.area(1h)}")
+}
+```
+
+Keep that last sample yourself, since a report doesn't give it back. Don't make one up at the
+border, which would hide a silence and bend a slope. Each month's periods get just their own part of
+the gap that they share, but both plain summaries hold all of it, so those overlap.
+
+| On a `Report` | What it does |
+|-|-|
+| `Report.new(settings, borders)` | Fails with `:too_few` unless there are two borders, or with `:not_increasing`. |
+| `add(at, level)`, `add_int(at, level)` | Takes and refuses the same samples as a summary. |
+| `periods()` | Every period in order, with its `start`, `end` and `totals`, even if nothing in it is covered. |
+| `totals_between(start, end)` | The totals from one border to a later one. Fails with `:not_a_border` or `:end_not_after_start`. |
+| `periods_until(now)`, `totals_between_until(start, end, now)` | The same, with the last level held until `now` as in `totals_until`. These also fail with `OutOfOrder`. |
+| `join(other)` | Joins as summaries do. Fails with `:different_settings`, `:different_borders` or `:overlap`, in that order. |
+| `borders`, `summary` | Its borders, and the plain summary of all its samples. |
+
+A report is stored as a summary is, with `json.encode` or `bytes.encode`.
+
 ## Accuracy and cost
 Totals are kept as big integers, so they can't drift or overflow, and joins are exact for every
 level and both shapes. An answer is rounded to the nearest F64 when you read it, which for an area
-beyond an F64's range is an infinity. The only earlier rounding is at a sloping crossing of the
-baseline, whose area goes down to a multiple of 2^-1075 level-microseconds (less than 10^-323).
+beyond an F64's range is an infinity. A summary's only earlier rounding is at a sloping crossing of
+the baseline, whose area goes down to a multiple of 2^-1075 level-microseconds (less than 10^-323).
 Those losses add up. At levels near 10^-323 they can be the whole of `area_above`, and at any level
 they can send a total that's halfway between two F64s to the lower one.
 
 A summary's size doesn't grow with its samples, and is about a kilobyte for ordinary levels. Adding
 one took about 0.3 µs on the machine that this was written on, and over 1 µs at a crossing. Reading
 an answer took about 0.1 µs.
+
+A report's held totals are exact too. Where a border cuts a slope, an area may be rounded by less
+than 10^-323 level-microseconds, and what one side of the border loses the other gains. A report's
+size grows with its periods, and not with its samples. Adding a sample takes about twice as long as
+for a summary, if its gap is in one period. That period is found by a binary search.
 
 ## What's proved
 - No call panics, and every call on a `Summary` or its `Totals` ends. A negative `max_silence`, a

@@ -1,4 +1,4 @@
-import gauge { BordersError, NotFinite, OutOfOrder, Report, Settings }
+import gauge { BordersError, NotFinite, OutOfOrder, Report, Settings, Shape }
 import ./helpers { averages, covered_times, morning, report_of, time }
 
 test "a held level carries across the borders" {
@@ -71,6 +71,14 @@ test "refused borders say why" {
   expect "{BordersError.too_few}" == "a report needs at least two borders"
   expect "{BordersError.not_increasing(time(10), time(9))}"
     == "the border at {time(9)} isn't after the one before it, at {time(10)}"
+}
+
+test "the next report can start from the last real sample of this one" {
+  settings = Settings { shape: each(Shape.all), max_silence: each(49m, 50m), baseline: 3.0 }
+  samples = [(time(9), 1.0), (time(9, 40), 6.0), (time(10, 30), 2.0), (time(11), 5.0)]
+  this = report_of(samples[..3], settings, [time(9), time(10)])
+  next = report_of(samples[1..], settings, [time(10), time(11), time(12)])
+  expect this.periods() + next.periods() == report_of(samples, settings).periods()
 }
 
 test "a year of hours is the same from two samples as from a million" {
