@@ -37,6 +37,8 @@ fn read_borders(saved: [Int]) -> List<Moment>? {
 }
 
 fn read_periods(saved: [SavedTotals], baseline: Integer) -> List<Totals>? {
+  proved require fixed.is_in_range(baseline.value())
+
   var totals = List<Totals>()
   for period in saved { totals.push(try period.totals(baseline)) }
   totals
@@ -78,6 +80,8 @@ fn SavedTotals.of(totals: Totals) -> SavedTotals {
 }
 
 fn SavedTotals.totals(self, baseline: Integer) -> Totals? {
+  proved require fixed.is_in_range(baseline.value())
+
   Totals.checked(
     try Duration.checked_from_micros(@covered_us),
     try fixed.from_text(@doubled_area),

@@ -3,6 +3,7 @@
 // Areas are doubled, so that a trapezoid's is a whole number. They're in fixed-point levels times
 // microseconds.
 import big { Integer }
+import ./line { Line }
 
 // A straight line from one level to another. A held level is a line that ends where it starts.
 pub data Segment { from: read Integer, to: read Integer, length: Duration } where length >= 0s
@@ -42,6 +43,8 @@ pub fn Segment.doubled_area_above(self, baseline: Integer) -> Integer {
 pub fn Segment.doubled_area_until(self, cut: Duration) -> Integer {
   require 0s <= cut <= @length, @length > 0s
 
+  claim result.value() == @line().area_until(cut.micros())
+
   time = cut.micros()
   dividend = @to.sub(@from).mul_int(time).mul_int(time)
   beyond_held = dividend.div_rounded(Integer.from_int(@length.micros()), :floor) else never
@@ -51,12 +54,19 @@ pub fn Segment.doubled_area_until(self, cut: Duration) -> Integer {
 // Returns the part of that area that's above the baseline, for a segment that doesn't rise.
 pub fn Segment.doubled_area_above_until(self, cut: Duration, baseline: Integer) -> Integer {
   require 0s <= cut <= @length, @length > 0s
+  proved require @from.value() >= @to.value()
+
+  claim result.value() == @line().above_until(cut.micros(), baseline.value())
 
   // If it's below the baseline by the cut, there's no more above it to come.
   fall = @from.sub(@to).mul_int(cut.micros())
   headroom = @from.sub(baseline).mul_int(@length.micros())
   if fall.compare(headroom) > 0 { return @doubled_area_above(baseline) }
   @doubled_area_until(cut).sub(baseline.mul_int(2 * cut.micros()))
+}
+
+pub spec fn Segment.line(self) -> Line {
+  Line { from: @from.value(), to: @to.value(), length: @length.micros() }
 }
 
 // Whether this is twice the area above zero of a line from start to end, rounded down.

@@ -1,6 +1,7 @@
 // What has been accumulated beneath a series of levels, and the answers that are read from it.
 import big { Integer }
 import ./fixed
+import ./line { Amounts }
 import ./segment { Segment }
 
 // The length of time that an area is counted in. With 1h, levels in kW give an area in kWh.
@@ -106,11 +107,17 @@ internal fn Totals.of_piece(
 ) -> Totals {
   require 0s <= start <= end <= segment.length
 
-  if end - start == segment.length { return Totals.of_segment(segment, baseline) }
+  claim result.amounts() == segment.line().piece(start.micros(), end.micros(), baseline.value())
+
+  if end - start == segment.length {
+    whole = Totals.of_segment(segment, baseline)
+    proof segment.line().whole_is_exact(whole.doubled_area_above.value(), baseline.value())
+    return whole
+  }
 
   // Both areas are measured from the high end. Then they're rounded alike for as long as the line
   // is above the baseline, and no piece has less above it than its whole area implies.
-  (line, near, far) = if segment.from.compare(segment.to) >= 0 {
+  (falling, near, far) = if segment.from.compare(segment.to) >= 0 {
     (segment, start, end)
   } else {
     backward = Segment { from: segment.to, to: segment.from, length: segment.length }
@@ -119,9 +126,9 @@ internal fn Totals.of_piece(
 
   Totals {
     covered: end - start,
-    doubled_area: line.doubled_area_until(far).sub(line.doubled_area_until(near)),
-    doubled_area_above: line.doubled_area_above_until(far, baseline)
-      .sub(line.doubled_area_above_until(near, baseline)),
+    doubled_area: falling.doubled_area_until(far).sub(falling.doubled_area_until(near)),
+    doubled_area_above: falling.doubled_area_above_until(far, baseline)
+      .sub(falling.doubled_area_above_until(near, baseline)),
   }
 }
 
@@ -137,6 +144,14 @@ internal fn Totals.sum_of(parts: [Totals]) -> Totals {
   var sum = Totals.zero()
   for part in parts { sum = sum.plus(part) }
   sum
+}
+
+internal spec fn Totals.amounts(self) -> Amounts {
+  Amounts {
+    time: @covered.micros(),
+    area: @doubled_area.value(),
+    above: @doubled_area_above.value(),
+  }
 }
 
 internal spec fn Totals.is_zero(self) -> Bool {
