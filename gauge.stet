@@ -4,14 +4,15 @@ pub module
 
 must not panic
 
-part report, saved, saved_report
+part report, report_terms, saved, saved_report, proofs/periods
 
 import big { Integer }
 import bytes { Bytes }
 import json { Json }
 import ./fixed
+import ./line { Amounts, Line }
 import ./segment { Segment, is_doubled_area_above_zero }
-import ./totals as accumulated
+import ./totals as accumulated { amounts_in }
 
 pub type Totals = accumulated.Totals
 pub type TimeUnit = accumulated.TimeUnit
@@ -204,17 +205,16 @@ pub fn Summary.join(self, other: Summary) -> Summary fails JoinError {
   if earlier.last.at > later.first.at { fail :overlap(ours.span(), theirs.span()) }
 
   between = @rules.totals_between(earlier.last, later.first)
-  Summary {
-    ..self,
-    ends: Ends { first: earlier.first, last: later.last },
-    totals: @totals.plus(between).plus(other.totals),
-  }
+  totals = @totals.plus(between).plus(other.totals)
+  proof totals.sum_keeps_limits(@totals, between, other.totals, @rules.baseline.value())
+  Summary { ..self, ends: Ends { first: earlier.first, last: later.last }, totals }
 }
 
 fn Rules.totals_between(self, from: Sample, to: Sample) -> Totals {
   require from.at <= to.at
 
   claim @accumulates(Totals.zero(), result, from, to)
+  claim result.amounts() == @all_of(from, to) by { @gain_is_all(Totals.zero(), result, from, to) }
   claim result.doubled_area_above.value()
     >= result.doubled_area.value() - 2 * @baseline.value() * result.covered.micros()
 
@@ -292,9 +292,9 @@ internal spec fn Summary.is_sequence_of(self, head: Summary, tail: Summary) -> B
   if @rules != head.rules or @rules != tail.rules or not head.precedes(tail) { return false }
   earlier = head.ends else return @ends == tail.ends and @totals.has_same_values(tail.totals)
   later = tail.ends else return @ends == head.ends and @totals.has_same_values(head.totals)
-  between = @rules.totals_between(earlier.last, later.first)
+  between = @rules.all_of(earlier.last, later.first)
   @ends == Ends { first: earlier.first, last: later.last }
-    and @totals.is_sum_of(head.totals, between, tail.totals)
+    and @totals.amounts() == head.totals.amounts().plus(between).plus(tail.totals.amounts())
 }
 
 internal proof fn Summary.sequence_is_unique(self, other: Summary, head: Summary, tail: Summary) {

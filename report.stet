@@ -49,41 +49,85 @@ pub type Report {
   // Item i is for the period from border i to border i + 1.
   totals: List<Totals>,
 }
+  claim are_borders(@borders) and @summary.is_cut_into(@totals, @borders)
 
 pub Report is Equal
 
 pub fn Report.new(settings: Settings, take borders: List<Moment>) -> Report fails BordersError {
+  claim terminates
+  claim succeeds == are_borders(old borders)
+  claim if succeeds {
+    result.borders == old borders and result.summary == Summary.new(settings)
+  }
+
+  claim if succeeds {
+    every totals in result.totals { totals.is_zero() }
+  }
+
   check_borders(borders)
+  summary = Summary.new(settings)
   totals = List.filled(borders.size - 1, Totals.zero())
-  Report { summary: Summary.new(settings), borders, totals }
+  proof summary.empty_is_cut(totals, borders)
+  Report { summary, borders, totals }
 }
 
 fn check_borders(borders: [Moment]) fails BordersError {
+  claim succeeds == are_borders(borders)
+
   if borders.size < 2 { fail :too_few }
   for i in 1..borders.size {
+    invariant every b in 0..i {
+      every a in 0..b { borders[a] < borders[b] }
+    }
+
     if borders[i - 1] >= borders[i] { fail :not_increasing(borders[i - 1], borders[i]) }
   }
 }
 
 // Records a level as Summary.add does. It may be before the first border or after the last.
 pub fn Report.add(edit self, at: Moment, level: F64) fails OutOfOrder | NotFinite {
+  claim terminates
+  claim fails == (not level.is_finite() or (old self).summary.ends_after(at))
+  claim if not level.is_finite() { fails NotFinite(refusal) and refusal.at == at }
+  claim if level.is_finite() and fails {
+    fails OutOfOrder(refusal) and @summary.explains(refusal, at)
+  }
+
+  claim if fails { self == old self }
+  claim if succeeds and fixed.from_float(level) is some(units) { @continues(old self, at, units) }
+
   exact = fixed.from_float(level) else fail NotFinite { at }
   @add_sample(Sample { at, level: exact })
 }
 
 // The same as add, for an Int. It's exact even where an F64 couldn't hold the number.
 pub fn Report.add_int(edit self, at: Moment, level: Int) fails OutOfOrder {
+  claim terminates
+  claim fails == (old self).summary.ends_after(at)
+  claim if fails OutOfOrder(refusal) { @summary.explains(refusal, at) }
+  claim if fails { self == old self } else { @continues(old self, at, fixed.from_int(level)) }
+
   @add_sample(Sample { at, level: fixed.from_int(level) })
 }
 
 fn Report.add_sample(edit self, sample: Sample) fails OutOfOrder {
+  proved require fixed.is_in_range(sample.level.value())
+
+  claim fails == (old self).summary.ends_after(sample.at)
+  claim if fails OutOfOrder(refusal) { @summary.explains(refusal, sample.at) }
+  claim if fails { self == old self } else { @continues(old self, sample.at, sample.level) }
+
   previous = @summary.ends.map(ends => ends.last)
   @summary.add_sample(sample)
   if previous is some(last) { @summary.rules.share(edit @totals, @borders, last, sample) }
+  proof @summary.stays_cut(@totals, old self, sample)
 }
 
 // Returns every period in order, even those in which nothing is covered.
 pub fn Report.periods(self) -> List<Period> {
+  claim terminates
+  claim @is_listed_in(result) and every i, period in result { period.totals == @totals[i] }
+
   List.filled_by(@totals.size, i => {
     Period { start: @borders[i], end: @borders[i + 1], totals: @totals[i] }
   })
@@ -91,16 +135,32 @@ pub fn Report.periods(self) -> List<Period> {
 
 // Returns the totals from one border to a later one, such as a day's from its hours.
 pub fn Report.totals_between(self, start: Moment, end: Moment) -> Totals fails RangeError {
+  claim terminates
+  claim succeeds == @is_range(start, end)
+  claim if succeeds { result.amounts() == @amounts_between(start, end) }
+
   first = @position_of(start)
   last = @position_of(end)
   if last <= first { fail :end_not_after_start(start, end) }
-  Totals.sum_of(@totals[first..last])
+  Totals.sum_of(@totals, first, last)
 }
 
 // Returns the periods with the last level held until `now`, as Summary.totals_until holds it.
 pub fn Report.periods_until(self, now: Moment) -> List<Period> fails OutOfOrder {
+  claim terminates
+  claim fails == @summary.ends_after(now)
+  claim if fails OutOfOrder(refusal) { @summary.explains(refusal, now) }
+  claim if succeeds {
+    @is_listed_in(result) and every i, period in result {
+      period.totals.amounts()
+        == @totals[i].amounts().plus(@summary.held_share(now, @borders[i], @borders[i + 1]))
+    }
+  }
+
   var periods = @periods()
-  for edit period in periods {
+  for i, edit period in periods {
+    invariant i == 0 or not @summary.ends_after(now)
+
     period.totals = period.totals.plus(@summary.held_within(now, period.start, period.end))
   }
 
@@ -110,18 +170,35 @@ pub fn Report.periods_until(self, now: Moment) -> List<Period> fails OutOfOrder 
 // Returns the totals from one border to a later one, with the last level held until `now`.
 pub fn Report.totals_between_until(self, start: Moment, end: Moment, now: Moment) -> Totals
     fails RangeError | OutOfOrder {
+  claim terminates
+  claim succeeds == (@is_range(start, end) and not @summary.ends_after(now))
+  claim if fails OutOfOrder(refusal) { @is_range(start, end) and @summary.explains(refusal, now) }
+  claim if succeeds {
+    result.amounts() == @amounts_between(start, end).plus(@summary.held_share(now, start, end))
+  }
+
   recorded = @totals_between(start, end)
+  proof @range_is_within_summary(start, end)
   recorded.plus(@summary.held_within(now, start, end))
 }
 
 // Returns what holding the last level until `now` adds to the time from start to end.
 fn Summary.held_within(self, now: Moment, start: Moment, end: Moment) -> Totals fails OutOfOrder {
+  require start <= end
+
+  claim fails == @ends_after(now)
+  claim if fails OutOfOrder(refusal) { @explains(refusal, now) }
+  claim if succeeds { result.amounts() == @held_share(now, start, end) }
+
   ends = @ends else return Totals.zero()
   if now < ends.last.at { fail OutOfOrder { at: now, latest: ends.last.at } }
   @rules.totals_within(ends.last, Sample { ..ends.last, at: now }, start, end)
 }
 
 fn Report.position_of(self, border: Moment) -> Int fails RangeError {
+  claim succeeds == @borders.has(border)
+  claim if succeeds { @borders.find(border) == result }
+
   position = @borders.partition_point(other => other < border)
   if @borders.get(position) != border { fail :not_a_border(border) }
   position
@@ -130,6 +207,25 @@ fn Report.position_of(self, border: Moment) -> Int fails RangeError {
 // Returns the report that one pass over the samples of both would have made, as Summary.join does.
 // The stretch between the two is shared among the periods that it crosses.
 pub fn Report.join(self, other: Report) -> Report fails ReportJoinError {
+  spec same_settings = @summary.has_same_settings(other.summary)
+
+  claim terminates
+  claim fails
+    == (not same_settings or @borders != other.borders or @summary.overlaps(other.summary))
+  claim (fails :different_settings) == not same_settings
+  claim (fails :different_borders) == (same_settings and @borders != other.borders)
+  claim if fails :overlap(first, second) {
+    @summary.span() == first and other.summary.span() == second
+  }
+
+  claim if succeeds {
+    if @summary.precedes(other.summary) {
+      result.is_sequence_of(self, other)
+    } else {
+      result.is_sequence_of(other, self)
+    }
+  }
+
   if @summary.rules != other.summary.rules { fail :different_settings }
   if @borders != other.borders { fail :different_borders }
   summary = @summary.join(other.summary) catch e {
@@ -137,20 +233,55 @@ pub fn Report.join(self, other: Report) -> Report fails ReportJoinError {
     fail :overlap(ours, theirs)
   }
 
-  ours = @summary.ends else return other
-  theirs = other.summary.ends else return self
-  (earlier, later) = if ours.last.at <= theirs.first.at { (ours, theirs) } else { (theirs, ours) }
+  if @summary.ends is some(ours)
+      and other.summary.ends is some(theirs)
+      and ours.last.at > theirs.first.at {
+    return other.followed_by(self, summary)
+  }
 
-  var totals = List.filled_by(@totals.size, i => @totals[i].plus(other.totals[i]))
-  summary.rules.share(edit totals, @borders, earlier.last, later.first)
+  @followed_by(other, summary)
+}
+
+// Returns the report of this one's samples and then those of a later one, given their summary.
+fn Report.followed_by(self, later: Report, take summary: Summary) -> Report {
+  proved require @borders == later.borders, summary.is_sequence_of(@summary, later.summary)
+
+  claim result.is_sequence_of(self, later)
+
+  var totals = List.filled_by(@totals.size, i => @totals[i].plus(later.totals[i]))
+  if @summary.ends is some(ours) and later.summary.ends is some(theirs) {
+    summary.rules.share(edit totals, @borders, ours.last, theirs.first)
+  }
+
+  proof summary.join_is_cut(totals, self, later)
   Report { summary, borders: @borders, totals }
 }
 
 // Adds the gap between two consecutive samples to the periods that it touches, and visits no
 // others.
 fn Rules.share(self, edit totals: [Totals], borders: [Moment], from: Sample, to: Sample) {
+  proved require from.at <= to.at, are_borders(borders), totals.size == borders.size - 1
+
+  // A sum of Durations would be clamped beyond this.
+  proved require every period in totals {
+    0 <= period.covered.micros() <= (1 << 60) - (to.at - from.at).micros()
+  }
+
+  claim totals.size == borders.size - 1
+  claim every i, period in totals {
+    period.amounts()
+      == (old totals)[i].amounts().plus(@share_of(from, to, borders[i], borders[i + 1]))
+  }
+
   first = borders[1..].partition_point(end => end <= from.at)
   for i in first..totals.size {
+    invariant totals.size == borders.size - 1
+    invariant every j in i..totals.size { totals[j] == (old totals)[j] }
+    invariant every j in 0..i {
+      totals[j].amounts()
+        == (old totals)[j].amounts().plus(@share_of(from, to, borders[j], borders[j + 1]))
+    }
+
     if borders[i] >= to.at { break }
     totals[i] = totals[i].plus(@totals_within(from, to, borders[i], borders[i + 1]))
   }
@@ -159,6 +290,8 @@ fn Rules.share(self, edit totals: [Totals], borders: [Moment], from: Sample, to:
 // Returns the totals of as much of the gap between two samples as lies from start to end.
 fn Rules.totals_within(self, from: Sample, to: Sample, start: Moment, end: Moment) -> Totals {
   require from.at <= to.at, start <= end
+
+  claim result.amounts() == @share_of(from, to, start, end)
 
   segment = @segment_between(from, to) else return Totals.zero()
   first_cut = (start - from.at).clamp(0s, segment.length)

@@ -30,6 +30,8 @@ pub Report is StandIn {
 }
 
 fn read_borders(saved: [Int]) -> List<Moment>? {
+  claim if result is some(borders) { are_borders(borders) }
+
   var borders = List<Moment>()
   for micros in saved { borders.push(try Moment.checked_from_micros(micros)) }
   check_borders(borders) catch _ { return none }
@@ -39,23 +41,41 @@ fn read_borders(saved: [Int]) -> List<Moment>? {
 fn read_periods(saved: [SavedTotals], baseline: Integer) -> List<Totals>? {
   proved require fixed.is_in_range(baseline.value())
 
+  claim if result is some(totals) {
+    every period in totals { period.amounts().is_possible(baseline.value()) }
+  }
+
   var totals = List<Totals>()
-  for period in saved { totals.push(try period.totals(baseline)) }
+  for period in saved {
+    invariant every earlier in totals { earlier.amounts().is_possible(baseline.value()) }
+
+    totals.push(try period.totals(baseline))
+  }
+
   totals
 }
 
 // Whether the periods between these borders could have these totals.
 fn Summary.can_be_cut_into(self, totals: [Totals], borders: [Moment]) -> Bool {
+  proved require every period in totals { period.amounts().is_possible(@rules.baseline.value()) }
+
+  claim result == @is_cut_into(totals, borders)
+
   if totals.size != borders.size - 1 { return false }
 
   var sum = Totals.zero()
   for i, period in totals {
+    invariant sum.amounts() == amounts_in(totals, 0, i) and 0s <= sum.covered <= @totals.covered
+    invariant every j in 0..i { @allows(totals[j].amounts(), borders[j], borders[j + 1]) }
+
+    proof accumulated.time_is_within(totals, 0, i + 1, totals.size)
     if period.covered > @time_within(borders[i], borders[i + 1]) { return false }
     if period.covered > @totals.covered - sum.covered { return false }
     sum = sum.plus(period)
   }
 
   // Cutting loses nothing and invents nothing.
+  proof sum.equals_by_amounts(@totals)
   sum == @totals or not @lies_within(borders[0], borders[totals.size])
 }
 
@@ -81,6 +101,8 @@ fn SavedTotals.of(totals: Totals) -> SavedTotals {
 
 fn SavedTotals.totals(self, baseline: Integer) -> Totals? {
   proved require fixed.is_in_range(baseline.value())
+
+  claim if result is some(totals) { totals.amounts().is_possible(baseline.value()) }
 
   Totals.checked(
     try Duration.checked_from_micros(@covered_us),

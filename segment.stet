@@ -48,6 +48,7 @@ pub fn Segment.doubled_area_until(self, cut: Duration) -> Integer {
   time = cut.micros()
   dividend = @to.sub(@from).mul_int(time).mul_int(time)
   beyond_held = dividend.div_rounded(Integer.from_int(@length.micros()), :floor) else never
+  proof @line().floor_gives_area(time, beyond_held.value())
   @from.mul_int(2 * time).add(beyond_held)
 }
 
@@ -61,7 +62,12 @@ pub fn Segment.doubled_area_above_until(self, cut: Duration, baseline: Integer) 
   // If it's below the baseline by the cut, there's no more above it to come.
   fall = @from.sub(@to).mul_int(cut.micros())
   headroom = @from.sub(baseline).mul_int(@length.micros())
-  if fall.compare(headroom) > 0 { return @doubled_area_above(baseline) }
+  if fall.compare(headroom) > 0 {
+    whole = @doubled_area_above(baseline)
+    proof @line().nothing_more_is_above(cut.micros(), whole.value(), baseline.value())
+    return whole
+  }
+
   @doubled_area_until(cut).sub(baseline.mul_int(2 * cut.micros()))
 }
 

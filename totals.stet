@@ -140,10 +140,42 @@ internal fn Totals.plus(self, other: Totals) -> Totals {
   }
 }
 
-internal fn Totals.sum_of(parts: [Totals]) -> Totals {
+// Adds up the parts from position `first` up to, but not including, `last`.
+internal fn Totals.sum_of(parts: [Totals], first: Int, last: Int) -> Totals {
+  require 0 <= first <= last <= parts.size
+
+  // A sum of Durations would be clamped beyond this.
+  proved require amounts_in(parts, 0, parts.size).time <= 1 << 60
+  proved require every part in parts { part.covered >= 0s }
+
+  claim result.amounts() == amounts_in(parts, first, last)
+
   var sum = Totals.zero()
-  for part in parts { sum = sum.plus(part) }
+  for i in first..last {
+    invariant sum.amounts() == amounts_in(parts, first, i)
+
+    proof time_is_within(parts, first, i + 1, parts.size)
+    sum = sum.plus(parts[i])
+  }
+
   sum
+}
+
+internal spec fn amounts_in(parts: [Totals], first: Int, last: Int) -> Amounts {
+  decreases last - first
+
+  if not 0 <= first < last <= parts.size { return Amounts.zero() }
+  amounts_in(parts, first, last - 1).plus(parts[last - 1].amounts())
+}
+
+internal proof fn time_is_within(parts: [Totals], first: Int, last: Int, size: Int) {
+  require 0 <= first <= last <= size <= parts.size, every part in parts { part.covered >= 0s }
+
+  claim 0 <= amounts_in(parts, first, last).time <= amounts_in(parts, 0, size).time
+
+  if size > 0 {
+    time_is_within(parts, min(first, size - 1), min(last, size - 1), size - 1)
+  }
 }
 
 internal spec fn Totals.amounts(self) -> Amounts {
@@ -177,14 +209,6 @@ internal spec fn Totals.has_same_values(self, other: Totals) -> Bool {
     and @doubled_area_above.value() == other.doubled_area_above.value()
 }
 
-internal spec fn Totals.is_sum_of(self, a: Totals, b: Totals, c: Totals) -> Bool {
-  @covered.micros() == a.covered.micros() + b.covered.micros() + c.covered.micros()
-    and @doubled_area.value()
-      == a.doubled_area.value() + b.doubled_area.value() + c.doubled_area.value()
-    and @doubled_area_above.value()
-      == a.doubled_area_above.value() + b.doubled_area_above.value() + c.doubled_area_above.value()
-}
-
 internal proof fn Totals.line_is_possible(self, from: Int, to: Int, baseline: Int) {
   spec length = @covered.micros()
   spec heights = max(from - baseline, 0) + max(to - baseline, 0)
@@ -204,4 +228,20 @@ proof fn Totals.possible_is_in_range(self, baseline: Int) {
   require fixed.is_in_range(baseline)
 
   claim if is_possible and @doubled_area_above.value() >= 0 { @is_in_range() }
+}
+
+internal proof fn Totals.equals_by_amounts(self, other: Totals) {
+  claim (self == other) == (@amounts() == other.amounts())
+
+  @doubled_area.equals_by_value(other.doubled_area)
+  @doubled_area_above.equals_by_value(other.doubled_area_above)
+}
+
+internal proof fn Totals.sum_keeps_limits(self, a: Totals, b: Totals, c: Totals, baseline: Int) {
+  require @amounts() == a.amounts().plus(b.amounts()).plus(c.amounts())
+  require a.is_in_range(), b.is_in_range(), c.is_in_range()
+  require a.is_possible_above(baseline), b.is_possible_above(baseline)
+  require c.is_possible_above(baseline)
+
+  claim @is_in_range() and @is_possible_above(baseline)
 }

@@ -29,6 +29,29 @@ pub proof fn Line.whole_is_exact(self, above: Int, baseline: Int) {
   prove above == falling.above_until(@length, baseline)
 }
 
+pub proof fn Line.floor_gives_area(self, cut: Int, floor: Int) {
+  spec dividend = (@to - @from) * cut * cut
+
+  require @length > 0, floor * @length <= dividend < (floor + 1) * @length
+
+  claim @area_until(cut) == 2 * @from * cut + floor
+
+  floor_is_unique(floor, dividend.floor_div(@length), dividend, @length)
+}
+
+pub proof fn Line.nothing_more_is_above(self, cut: Int, above: Int, baseline: Int) {
+  require @length > 0, @from >= @to, cut <= @length
+  require (@from - @to) * cut > (@from - baseline) * @length
+  require is_doubled_area_above_zero(above, @from - baseline, @to - baseline, @length)
+
+  claim @above_until(cut, baseline) == above
+
+  prove (@from - @to) * @length > (@from - baseline) * @length
+
+  @whole_is_exact(above, baseline)
+  @ends_are_exact(baseline)
+}
+
 proof fn floor_is_unique(a: Int, b: Int, dividend: Int, divisor: Int) {
   require a * divisor <= dividend < (a + 1) * divisor, b * divisor <= dividend < (b + 1) * divisor
 

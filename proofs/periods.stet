@@ -1,0 +1,148 @@
+// Why a report's periods go on agreeing with its summary.
+part of gauge
+
+proof fn Summary.empty_is_cut(self, totals: [Totals], borders: [Moment]) {
+  require @ends is none, are_borders(borders), totals.size == borders.size - 1
+  require every period in totals { period.is_zero() }
+
+  claim @is_cut_into(totals, borders)
+
+  prove Amounts.zero().is_possible(@rules.baseline.value())
+
+  zeros_add_up(totals, 0, totals.size)
+}
+
+proof fn zeros_add_up(totals: [Totals], first: Int, last: Int) {
+  require 0 <= first <= last <= totals.size, every i in first..last { totals[i].is_zero() }
+
+  claim amounts_in(totals, first, last) == Amounts.zero()
+
+  if first < last { zeros_add_up(totals, first, last - 1) }
+}
+
+proof fn Summary.stays_cut(self, totals: [Totals], before: Report, sample: Sample) {
+  spec borders = before.borders
+
+  require not before.summary.ends_after(sample.at)
+  require @continues(before.summary, sample.at, sample.level), before.grows_into(totals, sample)
+
+  claim @is_cut_into(totals, borders)
+
+  before.growth_adds_up(totals, sample, 0, totals.size)
+  if before.summary.ends is some(ends) {
+    @rules.gain_is_all(before.summary.totals, @totals, ends.last, sample)
+    @rules.share_is_within_all(ends.last, sample, borders[0], borders[totals.size])
+  }
+
+  prove every i, period in totals { @allows(period.amounts(), borders[i], borders[i + 1]) } by {
+    before.summary.share_is_possible(sample, before.totals[i].amounts(), borders[i], borders[i + 1])
+  }
+}
+
+proof fn Summary.join_is_cut(self, totals: [Totals], head: Report, tail: Report) {
+  spec borders = head.borders
+  spec next = tail.summary.first_sample()
+
+  require borders == tail.borders, @is_sequence_of(head.summary, tail.summary)
+  require head.joins_into(totals, tail)
+
+  claim @is_cut_into(totals, borders)
+
+  head.join_adds_up(totals, tail, totals.size)
+  if head.summary.ends is some(ends) and next is some(sample) {
+    @rules.share_is_within_all(ends.last, sample, borders[0], borders[totals.size])
+  }
+
+  prove every i, period in totals { @allows(period.amounts(), borders[i], borders[i + 1]) } by {
+    earlier = head.totals[i].amounts()
+    prove tail.summary.allows(tail.totals[i].amounts(), borders[i], borders[i + 1])
+    head.summary.share_is_possible(next, earlier, borders[i], borders[i + 1])
+    earlier.plus(head.summary.next_share(next, borders[i], borders[i + 1]))
+      .sum_is_possible(tail.totals[i].amounts(), @rules.baseline.value())
+  }
+}
+
+proof fn Summary.share_is_possible(
+  self,
+  next: Sample?,
+  before: Amounts,
+  start: Moment,
+  end: Moment,
+) {
+  spec baseline = @rules.baseline.value()
+
+  require start <= end, before.is_possible(baseline)
+  require if next is some(sample) {
+    not @ends_after(sample.at) and fixed.is_in_range(sample.level.value())
+  }
+
+  claim before.plus(@next_share(next, start, end)).is_possible(baseline)
+
+  ends = @ends else return
+  to = next else return
+  line = @rules.line_between(ends.last, to)
+  line.piece_is_possible(cut_at(start, ends.last, to), cut_at(end, ends.last, to), baseline)
+  prove Amounts.zero().is_possible(baseline)
+  before.sum_is_possible(@next_share(next, start, end), baseline)
+}
+
+// What a summary gains from a gap is the piece of it that has no cuts.
+proof fn Rules.gain_is_all(self, before: Totals, after: Totals, from: Sample, to: Sample) {
+  spec gain = after.amounts().minus(before.amounts())
+
+  require from.at <= to.at, @accumulates(before, after, from, to)
+
+  claim gain == @all_of(from, to)
+
+  line = @line_between(from, to)
+  if @max_silence is some(limit) and line.length > limit.micros() { return }
+  line.whole_is_exact(gain.above, @baseline.value())
+}
+
+proof fn Rules.share_is_within_all(self, from: Sample, to: Sample, start: Moment, end: Moment) {
+  spec share = @share_of(from, to, start, end)
+
+  require from.at <= to.at, start <= end
+
+  claim share.time <= @all_of(from, to).time
+  claim if start <= from.at and to.at <= end { share == @all_of(from, to) }
+}
+
+proof fn Summary.shares_add_up(self, next: Sample?, start: Moment, middle: Moment, end: Moment) {
+  claim @next_share(next, start, middle).plus(@next_share(next, middle, end))
+    == @next_share(next, start, end)
+}
+
+proof fn Report.growth_adds_up(self, totals: [Totals], sample: Sample, first: Int, last: Int) {
+  require @grows_into(totals, sample), 0 <= first <= last <= totals.size
+
+  claim amounts_in(totals, first, last) == amounts_in(@totals, first, last)
+    .plus(@summary.next_share(sample, @borders[first], @borders[last]))
+
+  @summary.shares_add_up(sample, @borders[first], @borders[max(last - 1, first)], @borders[last])
+  if first < last { @growth_adds_up(totals, sample, first, last - 1) }
+}
+
+proof fn Report.join_adds_up(self, totals: [Totals], tail: Report, last: Int) {
+  spec next = tail.summary.first_sample()
+
+  require @joins_into(totals, tail), 0 <= last <= totals.size
+
+  claim amounts_in(totals, 0, last)
+    == amounts_in(@totals, 0, last)
+      .plus(@summary.next_share(next, @borders[0], @borders[last]))
+      .plus(amounts_in(tail.totals, 0, last))
+
+  @summary.shares_add_up(next, @borders[0], @borders[max(last - 1, 0)], @borders[last])
+  if last > 0 { @join_adds_up(totals, tail, last - 1) }
+}
+
+proof fn Report.range_is_within_summary(self, start: Moment, end: Moment) {
+  require @is_range(start, end)
+
+  claim 0 <= @amounts_between(start, end).time <= @summary.totals.covered.micros()
+
+  first = @borders.find(start) else 0
+  last = @borders.find(end) else 0
+  accumulated.time_is_within(@totals, first, last, @totals.size)
+}
