@@ -11,6 +11,13 @@ pub data SavedTotals { covered_us: Int, doubled_area: Text, doubled_area_above: 
 
 pub Report is StandIn {
   fn stand_in(self) -> SavedReport {
+    claim terminates
+    claim result.summary == @summary.stand_in() and are_times_of(result.borders_us, @borders)
+    claim result.periods.size == @totals.size
+    claim every i, period in result.periods {
+      SavedTotals.of(@totals[i]) returns _ and SavedTotals.of(@totals[i]) == period
+    }
+
     SavedReport {
       summary: @summary.stand_in(),
       borders_us: @borders.map(border => border.micros()),
@@ -21,6 +28,11 @@ pub Report is StandIn {
   rejection = "isn't a valid gauge report"
 
   fn from_stand_in(take saved: SavedReport) -> Report? {
+    claim terminates
+
+    // A damaged record may be refused, but no part of it is dropped or replaced by a default.
+    claim if result is some(report) { (old saved).describes(report) }
+
     summary = try Summary.from_stand_in(take saved.summary)
     borders = try read_borders(saved.borders_us)
     totals = try read_periods(saved.periods, summary.rules.baseline)
@@ -30,10 +42,18 @@ pub Report is StandIn {
 }
 
 fn read_borders(saved: [Int]) -> List<Moment>? {
-  claim if result is some(borders) { are_borders(borders) }
+  claim if result is some(borders) { are_borders(borders) and are_times_of(saved, borders) }
+  claim every borders: List<Moment> {
+    if are_borders(borders) and are_times_of(saved, borders) { result == borders }
+  }
 
   var borders = List<Moment>()
-  for micros in saved { borders.push(try Moment.checked_from_micros(micros)) }
+  for i, micros in saved {
+    invariant are_times_of(saved[..i], borders)
+
+    borders.push(try Moment.checked_from_micros(micros))
+  }
+
   check_borders(borders) catch _ { return none }
   borders
 }
@@ -45,8 +65,27 @@ fn read_periods(saved: [SavedTotals], baseline: Integer) -> List<Totals>? {
     every period in totals { period.amounts().is_possible(baseline.value()) }
   }
 
+  claim if result is some(totals) {
+    totals.size == saved.size and every i, period in saved { period.describes(totals[i]) }
+  }
+
+  claim if result is some(totals) {
+    every i, period in saved {
+      period.totals(baseline) returns _ and period.totals(baseline) == totals[i]
+    }
+  } else {
+    any period in saved {
+      period.totals(baseline) returns _ and period.totals(baseline) is none
+    }
+  }
+
   var totals = List<Totals>()
-  for period in saved {
+  for i, period in saved {
+    invariant totals.size == i and every j in 0..i { saved[j].describes(totals[j]) }
+    invariant every j in 0..i {
+      saved[j].totals(baseline) returns _ and saved[j].totals(baseline) == totals[j]
+    }
+
     invariant every earlier in totals { earlier.amounts().is_possible(baseline.value()) }
 
     totals.push(try period.totals(baseline))
@@ -102,7 +141,9 @@ fn SavedTotals.of(totals: Totals) -> SavedTotals {
 fn SavedTotals.totals(self, baseline: Integer) -> Totals? {
   proved require fixed.is_in_range(baseline.value())
 
-  claim if result is some(totals) { totals.amounts().is_possible(baseline.value()) }
+  claim if result is some(totals) {
+    @describes(totals) and totals.amounts().is_possible(baseline.value())
+  }
 
   Totals.checked(
     try Duration.checked_from_micros(@covered_us),
@@ -110,4 +151,58 @@ fn SavedTotals.totals(self, baseline: Integer) -> Totals? {
     try fixed.from_text(@doubled_area_above),
     baseline,
   )
+}
+
+spec fn SavedReport.describes(self, report: Report) -> Bool {
+  @summary.describes(report.summary)
+    and are_times_of(@borders_us, report.borders)
+    and @periods.size == report.totals.size
+    and every i, period in @periods { period.describes(report.totals[i]) }
+}
+
+spec fn are_times_of(micros: [Int], borders: [Moment]) -> Bool {
+  micros.size == borders.size and every i, border in borders { micros[i] == border.micros() }
+}
+
+spec fn SavedTotals.describes(self, totals: Totals) -> Bool {
+  @covered_us == totals.covered.micros()
+    and spells(@doubled_area, totals.doubled_area)
+    and spells(@doubled_area_above, totals.doubled_area_above)
+}
+
+// None of the reader's checks refuses a real report, and nothing is lost on the way.
+internal proof fn Report.reads_back(self) {
+  claim Report.from_stand_in(@stand_in()) == self
+
+  saved = @stand_in()
+  baseline = @summary.rules.baseline
+  @summary.reads_back()
+  prove read_borders(saved.borders_us) == @borders
+  prove every i, period in saved.periods {
+    if period.totals(baseline) returns found { found == @totals[i] }
+  } by {
+    period.reads_back(@totals[i], baseline)
+  }
+
+  prove read_periods(saved.periods, baseline) is not none
+  if read_periods(saved.periods, baseline) is some(totals) {
+    prove every i, period in totals { period == @totals[i] } by {
+      prove saved.periods[i].totals(baseline) == period
+    }
+
+    prove totals == @totals
+  }
+}
+
+proof fn SavedTotals.reads_back(self, totals: Totals, baseline: Integer) {
+  require fixed.is_in_range(baseline.value()), totals.amounts().is_possible(baseline.value())
+  require SavedTotals.of(totals) returns _, SavedTotals.of(totals) == self
+
+  claim if @totals(baseline) returns found { found == totals }
+
+  totals.possible_amounts_are_in_range(baseline.value())
+  if @totals(baseline) returns _ {
+    prove fixed.from_text(@doubled_area) == totals.doubled_area
+    prove fixed.from_text(@doubled_area_above) == totals.doubled_area_above
+  }
 }

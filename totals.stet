@@ -245,3 +245,13 @@ internal proof fn Totals.sum_keeps_limits(self, a: Totals, b: Totals, c: Totals,
 
   claim @is_in_range() and @is_possible_above(baseline)
 }
+
+internal proof fn Totals.possible_amounts_are_in_range(self, baseline: Int) {
+  require fixed.is_in_range(baseline), @amounts().is_possible(baseline)
+
+  claim @is_in_range()
+
+  prove @is_possible_above(baseline)
+
+  @possible_is_in_range(baseline)
+}
