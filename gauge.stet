@@ -4,7 +4,7 @@ pub module
 
 must not panic
 
-part report, report_terms, saved, saved_report, proofs/periods
+part report, report_terms, saved, saved_report, proofs/periods, proofs/report_laws
 
 import big { Integer }
 import bytes { Bytes }
@@ -244,7 +244,9 @@ fn Rules.segment_between(self, from: Sample, to: Sample) -> Segment? {
 
 // The claims above are written in terms of these definitions, which are never compiled.
 
-spec fn Summary.ends_after(self, at: Moment) -> Bool { @ends is some(ends) and ends.last.at > at }
+internal spec fn Summary.ends_after(self, at: Moment) -> Bool {
+  @ends is some(ends) and ends.last.at > at
+}
 
 // Whether a refusal holds the time that was asked for, and that of this summary's latest sample.
 spec fn Summary.explains(self, refusal: OutOfOrder, at: Moment) -> Bool {

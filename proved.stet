@@ -1,6 +1,6 @@
 // Laws about several calls. This file is only here for its proofs, and users can't import it.
 import ./fixed
-import ./gauge { Settings, Summary, TimeUnit }
+import ./gauge { Report, Settings, Summary, TimeUnit }
 
 pub type Level = whole(Int) | float(F64)
 pub data Reading { at: Moment, level: Level }
@@ -135,4 +135,78 @@ pub fn repeating_a_level_changes_nothing(
   proof busy.totals.doubled_area.equals_by_value(quiet.totals.doubled_area)
   proof busy.totals.doubled_area_above.equals_by_value(quiet.totals.doubled_area_above)
   busy == quiet
+}
+
+// The laws below are about reports.
+
+spec fn Reading.units(self) -> Int {
+  match @level {
+    :whole(level) => level * fixed.units_of(1.0)
+    :float(level) => fixed.units_of(level)
+  }
+}
+
+spec fn Reading.is_finite(self) -> Bool {
+  if @level is :float(level) { level.is_finite() } else { true }
+}
+
+fn record_in(edit report: Report, reading: Reading) {
+  claim fails == (not reading.is_finite() or (old report).summary.ends_after(reading.at))
+  claim if succeeds { report.follows(old report, reading.at, reading.units()) }
+
+  match reading.level {
+    :whole(level) => report.add_int(reading.at, level)
+    :float(level) => report.add(reading.at, level)
+  }
+}
+
+// Two reports of one series have the same totals between any two borders that they both have.
+pub fn other_borders_are_ignored(
+  settings: Settings,
+  readings: [Reading],
+  borders: List<Moment>,
+  other_borders: List<Moment>,
+  start: Moment,
+  end: Moment,
+) -> Bool {
+  require borders.has(start), borders.has(end), start < end
+  require other_borders.has(start), other_borders.has(end)
+
+  claim succeeds and result
+
+  var report = Report.new(settings, borders) catch _ { return true }
+  var other = Report.new(settings, other_borders) catch _ { return true }
+  proof report.empty_ones_agree(other, start, end)
+  for reading in readings {
+    invariant report.agrees_with(other, start, end)
+
+    spec before = report
+    spec other_before = other
+    record_in(edit report, reading) catch _ { return true }
+    record_in(edit other, reading)
+    proof report.go_on_agreeing(
+      other,
+      before,
+      other_before,
+      reading.at,
+      reading.units(),
+      start,
+      end,
+    )
+  }
+
+  (ours, theirs) = (report.totals_between(start, end), other.totals_between(start, end))
+  proof ours.equals_by_amounts(theirs)
+  ours == theirs
+}
+
+// This holds even of a stored report that someone has altered.
+pub proof fn enclosing_borders_give_the_summary(report: Report, start: Moment, end: Moment) {
+  require report.borders.has(start), report.borders.has(end), start < end
+  require if report.summary.span() is some(span) { start <= span.start and span.end <= end }
+
+  claim report.totals_between(start, end) == report.summary.totals
+
+  report.enclosing_range_is_all(start, end)
+  report.totals_between(start, end).equals_by_amounts(report.summary.totals)
 }

@@ -40,6 +40,19 @@ spec fn Rules.share_of(self, from: Sample, to: Sample, start: Moment, end: Momen
       and (result == Amounts.zero() or (from.at < end and start < to.at))
   }
 
+  // Too long a gap has no share anywhere. Any other has that of its line, cut where it stands.
+  claim if from.at <= to.at and start <= end {
+    if @max_silence is some(limit) and to.at - from.at > limit {
+      result == Amounts.zero()
+    } else {
+      @line_between(from, to)
+        .is_accurate(result, cut_at(start, from, to), cut_at(end, from, to), @baseline.value())
+    }
+  } by {
+    @line_between(from, to)
+      .piece_is_accurate(cut_at(start, from, to), cut_at(end, from, to), @baseline.value())
+  }
+
   line = @line_between(from, to)
   if @max_silence is some(limit) and line.length > limit.micros() { return Amounts.zero() }
   line.piece(cut_at(start, from, to), cut_at(end, from, to), @baseline.value())
@@ -80,6 +93,13 @@ spec fn Report.continues(self, before: Report, at: Moment, level: Integer) -> Bo
     and before.grows_into(@totals, Sample { at, level })
 }
 
+// The same, for a level that's this many units.
+internal spec fn Report.follows(self, before: Report, at: Moment, units: Int) -> Bool {
+  @summary.ends is some(ends)
+    and ends.last.level.value() == units
+    and @continues(before, at, ends.last.level)
+}
+
 spec fn Report.grows_into(self, totals: [Totals], sample: Sample) -> Bool {
   totals.size == @totals.size and every i, period in totals {
     period.amounts()
@@ -116,4 +136,13 @@ internal spec fn Report.is_range(self, start: Moment, end: Moment) -> Bool {
 // The sum of the periods between two borders.
 internal spec fn Report.amounts_between(self, start: Moment, end: Moment) -> Amounts {
   amounts_in(@totals, @borders.find(start) else 0, @borders.find(end) else 0)
+}
+
+// Whether two reports have the same settings, the same last sample, and the same totals in a range.
+internal spec fn Report.agrees_with(self, other: Report, start: Moment, end: Moment) -> Bool {
+  @is_range(start, end)
+    and other.is_range(start, end)
+    and @summary.rules == other.summary.rules
+    and @summary.ends == other.summary.ends
+    and @amounts_between(start, end) == other.amounts_between(start, end)
 }

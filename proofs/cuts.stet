@@ -7,6 +7,12 @@ pub proof fn Amounts.sum_is_possible(self, other: Amounts, baseline: Int) {
   claim @plus(other).is_possible(baseline)
 }
 
+pub proof fn Amounts.no_time_is_nothing(self, baseline: Int) {
+  require @is_possible(baseline), @time == 0
+
+  claim self == Amounts.zero()
+}
+
 pub proof fn Line.whole_is_exact(self, above: Int, baseline: Int) {
   require @length >= 0, is_doubled_area_above_zero(above, @from - baseline, @to - baseline, @length)
 
