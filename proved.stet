@@ -153,6 +153,7 @@ spec fn Reading.is_finite(self) -> Bool {
 fn record_in(edit report: Report, reading: Reading) {
   claim fails == (not reading.is_finite() or (old report).summary.ends_after(reading.at))
   claim if succeeds { report.follows(old report, reading.at, reading.units()) }
+  claim if fails { report == old report }
 
   match reading.level {
     :whole(level) => report.add_int(reading.at, level)
@@ -209,4 +210,82 @@ pub proof fn enclosing_borders_give_the_summary(report: Report, start: Moment, e
 
   report.enclosing_range_is_all(start, end)
   report.totals_between(start, end).equals_by_amounts(report.summary.totals)
+}
+
+// If one pass accepts a series, then joining the reports of its two parts gives that same report.
+pub fn reports_join_as_one_pass(
+  settings: Settings,
+  borders: List<Moment>,
+  earlier: [Reading],
+  later: [Reading],
+) -> Bool {
+  claim succeeds and result
+
+  var one_pass = Report.new(settings, borders) catch _ { return true }
+  var tail = copy one_pass
+  for reading in earlier {
+    invariant one_pass.borders == tail.borders and one_pass.summary.has_same_settings(tail.summary)
+
+    record_in(edit one_pass, reading) catch _ { return true }
+  }
+
+  head = copy one_pass
+  proof head.empty_tail_adds_nothing(tail)
+  for reading in later {
+    invariant one_pass.is_sequence_of(head, tail)
+
+    spec before = one_pass
+    spec tail_before = tail
+    record_in(edit one_pass, reading) catch _ { return true }
+    record_in(edit tail, reading)
+    proof one_pass.stays_a_sequence(before, head, tail, tail_before, reading.at, reading.units())
+  }
+
+  joined = head.join(tail)
+  proof joined.sequence_is_unique(one_pass, head, tail)
+  joined == one_pass
+}
+
+// However its slopes are cut and rounded, no period averages outside the levels that were given.
+pub fn every_period_is_between_the_levels(
+  settings: Settings,
+  borders: List<Moment>,
+  readings: [(Moment, F64)],
+  low: F64,
+  high: F64,
+  position: Int,
+) -> Bool {
+  require low <= high, readings.all(reading => low <= reading.1 <= high)
+  require 0 <= position < borders.size - 1
+
+  claim result
+
+  var report = Report.new(settings, borders) catch _ { return true }
+  for (at, level) in readings {
+    invariant report.borders == borders
+    invariant report.is_between(fixed.units_of(low), fixed.units_of(high))
+
+    spec before = report
+    proof fixed.units_keep_order(low, level)
+    proof fixed.units_keep_order(level, high)
+    record_in(edit report, Reading { at, level: :float(level) }) catch _ { continue }
+    proof report.stays_between(
+      before,
+      at,
+      fixed.units_of(level),
+      fixed.units_of(low),
+      fixed.units_of(high),
+    )
+  }
+
+  totals = report.periods()[position].totals
+  average = totals.average() else return true
+  spec area = totals.doubled_area.value()
+
+  // The exact average is between the two. Rounding can't take it below the one,
+  proof fixed.nearest_keeps_order(average, area, 2 * totals.covered.micros(), low)
+
+  // or above the other.
+  proof fixed.nearest_keeps_order(average, area, 2 * totals.covered.micros(), high)
+  low <= average <= high
 }

@@ -146,3 +146,9 @@ internal spec fn Report.agrees_with(self, other: Report, start: Moment, end: Mom
     and @summary.ends == other.summary.ends
     and @amounts_between(start, end) == other.amounts_between(start, end)
 }
+
+// Whether the latest level, and the mean of each period, are between these numbers of units.
+internal spec fn Report.is_between(self, low: Int, high: Int) -> Bool {
+  (if @summary.ends is some(ends) { low <= ends.last.level.value() <= high } else { true })
+    and every period in @totals { period.amounts().is_between(low, high) }
+}

@@ -7,6 +7,12 @@ pub proof fn Amounts.sum_is_possible(self, other: Amounts, baseline: Int) {
   claim @plus(other).is_possible(baseline)
 }
 
+pub proof fn Amounts.sum_is_between(self, other: Amounts, low: Int, high: Int) {
+  require @is_between(low, high), other.is_between(low, high)
+
+  claim @plus(other).is_between(low, high)
+}
+
 pub proof fn Amounts.no_time_is_nothing(self, baseline: Int) {
   require @is_possible(baseline), @time == 0
 

@@ -91,3 +91,121 @@ proof fn ranges_add_up(totals: [Totals], first: Int, middle: Int, last: Int) {
 
   if middle < last { ranges_add_up(totals, first, middle, last - 1) }
 }
+
+internal proof fn Report.empty_tail_adds_nothing(self, tail: Report) {
+  require @borders == tail.borders, @summary.has_same_settings(tail.summary)
+  require tail.summary.span() is none
+
+  claim @is_sequence_of(self, tail)
+
+  tail.uncovered_is_zero(0, tail.totals.size)
+}
+
+// A sample that goes to both the one pass and the tail keeps the first a sequence of the second.
+internal proof fn Report.stays_a_sequence(
+  self,
+  before: Report,
+  head: Report,
+  tail: Report,
+  tail_before: Report,
+  at: Moment,
+  units: Int,
+) {
+  require before.is_sequence_of(head, tail_before), not before.summary.ends_after(at)
+  require @follows(before, at, units), tail.follows(tail_before, at, units)
+
+  claim @is_sequence_of(head, tail)
+
+  ours = @summary.ends else return
+  theirs = tail.summary.ends else return
+  ours.last.level.equals_by_value(theirs.last.level)
+  @summary.stays_a_sequence(
+    before.summary, head.summary, tail.summary, tail_before.summary, ours.last,
+  )
+  prove head.joins_into(@totals, tail)
+}
+
+proof fn Summary.stays_a_sequence(
+  self,
+  before: Summary,
+  head: Summary,
+  tail: Summary,
+  tail_before: Summary,
+  sample: Sample,
+) {
+  require before.is_sequence_of(head, tail_before), not before.ends_after(sample.at)
+  require @continues(before, sample.at, sample.level)
+  require tail.continues(tail_before, sample.at, sample.level)
+
+  claim @is_sequence_of(head, tail)
+
+  if before.ends is some(ends) {
+    @rules.gain_is_all(before.totals, @totals, ends.last, sample)
+  }
+
+  if tail_before.ends is some(ends) {
+    @rules.gain_is_all(tail_before.totals, tail.totals, ends.last, sample)
+  }
+}
+
+internal proof fn Report.sequence_is_unique(self, other: Report, head: Report, tail: Report) {
+  require @is_sequence_of(head, tail), other.is_sequence_of(head, tail)
+
+  claim self == other
+
+  @summary.sequence_is_unique(other.summary, head.summary, tail.summary)
+  prove every i, period in @totals { period == other.totals[i] } by {
+    period.equals_by_amounts(other.totals[i])
+  }
+}
+
+internal proof fn Report.stays_between(
+  self,
+  before: Report,
+  at: Moment,
+  units: Int,
+  low: Int,
+  high: Int,
+) {
+  require before.is_between(low, high), low <= units <= high
+  require @follows(before, at, units), not before.summary.ends_after(at)
+
+  claim @is_between(low, high)
+
+  ends = @summary.ends else return
+  prove every i, period in @totals { period.amounts().is_between(low, high) } by {
+    share = before.summary.next_share(ends.last, @borders[i], @borders[i + 1])
+    prove before.totals[i].amounts().is_between(low, high)
+    if before.summary.ends is some(earlier) {
+      @summary.rules.share_is_between(
+        earlier.last,
+        ends.last,
+        @borders[i],
+        @borders[i + 1],
+        low,
+        high,
+      )
+    }
+
+    prove period.amounts() == before.totals[i].amounts().plus(share)
+    before.totals[i].amounts().sum_is_between(share, low, high)
+  }
+}
+
+proof fn Rules.share_is_between(
+  self,
+  from: Sample,
+  to: Sample,
+  start: Moment,
+  end: Moment,
+  low: Int,
+  high: Int,
+) {
+  require from.at <= to.at, start <= end
+  require low <= from.level.value() <= high, low <= to.level.value() <= high
+
+  claim @share_of(from, to, start, end).is_between(low, high)
+
+  line = @line_between(from, to)
+  line.piece_is_possible(cut_at(start, from, to), cut_at(end, from, to), @baseline.value())
+}

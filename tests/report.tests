@@ -73,6 +73,25 @@ test "refused borders say why" {
     == "the border at {time(9)} isn't after the one before it, at {time(10)}"
 }
 
+test "reporting a held level again changes nothing in any period" (
+  baseline: i8,
+  steps: [(u32, u32, i8)],
+) {
+  var quiet = report_of([], Settings { baseline: F64(baseline) / 10.0 }), at = time(8, 30)
+  var busy = copy quiet
+  for (gap, further, tenths) in steps {
+    level = F64(tenths) / 10.0
+    quiet.add(at, level)
+    busy.add(at, level)
+    busy.add(at + gap * 1us, level)
+    at += gap * 1us + further * 1us
+  }
+
+  quiet.add(at, 0.0)
+  busy.add(at, 0.0)
+  expect busy == quiet
+}
+
 test "the next report can start from the last real sample of this one" {
   settings = Settings { shape: each(Shape.all), max_silence: each(49m, 50m), baseline: 3.0 }
   samples = [(time(9), 1.0), (time(9, 40), 6.0), (time(10, 30), 2.0), (time(11), 5.0)]
