@@ -108,11 +108,11 @@ the gap that they share, but both plain summaries hold all of it, so those overl
 
 | On a `Report` | What it does |
 |-|-|
-| `Report.new(settings, borders)` | Fails with `:too_few` unless there are two borders, or with `:not_increasing`. |
+| `Report.new(settings, borders)` | Fails with `:too_few` if there are fewer than two borders, or with `:not_increasing` unless they strictly increase. |
 | `add(at, level)`, `add_int(at, level)` | Takes and refuses the same samples as a summary. |
 | `periods()` | Every period in order, with its `start`, `end` and `totals`, even if nothing in it is covered. |
 | `totals_between(start, end)` | The totals from one border to a later one. Fails with `:not_a_border` or `:end_not_after_start`. |
-| `periods_until(now)`, `totals_between_until(start, end, now)` | The same, with the last level held until `now` as in `totals_until`. These also fail with `OutOfOrder`. |
+| `periods_until(now)`, `totals_between_until(start, end, now)` | The same, with the last level held until `now` as in `totals_until`. These also fail with `OutOfOrder` if `now` is before the latest sample. |
 | `join(other)` | Joins as summaries do. Fails with `:different_settings`, `:different_borders` or `:overlap`, in that order. |
 | `borders`, `summary` | Its borders, and the plain summary of all its samples. |
 
@@ -136,9 +136,9 @@ size grows with its periods, and not with its samples. Adding a sample takes abo
 for a summary, if its gap is in one period. That period is found by a binary search.
 
 ## What's proved
-- No call panics, and every call on a `Summary` or its `Totals` ends. A negative `max_silence`, a
-  baseline that isn't finite and a `unit` that isn't positive are ruled out by their types, so they
-  would panic in your own code.
+- No call panics, and every call on a `Summary`, a `Report` or their `Totals` ends. A negative
+  `max_silence`, a baseline that isn't finite and a `unit` that isn't positive are ruled out by
+  their types, so they would panic in your own code.
 - A level or a baseline goes in as its exact value. `average`, `area` and `area_above` each give the
   F64 that's nearest to the exact quotient of the totals, with a tie going to the even one.
 - Each sample adds just the time and area since the one before, held or sloping, and just the part
@@ -162,19 +162,44 @@ for a summary, if its gap is in one period. That period is found by a binary sea
 - Every summary comes back unchanged from the record that it's stored as. Any other record is
   either refused or read just as it stands: none of its fields is dropped or replaced by a default.
 
+And of reports:
+- A report takes and refuses the same samples as a summary, and a refused one changes nothing. Its
+  `summary` takes each of them by a plain summary's rule.
+- Each sample adds to each period just the part of its gap that's inside that period. That's exact
+  if the level is held, and within 2^-1075 level-microseconds if it slopes. Too long a gap adds
+  nothing to any period. Reading as of a time adds the last level by the same rule.
+- `periods` lists every period in order, and `totals_between` is the exact sum of those in its range.
+- Two reports of one series have exactly the same totals between any two borders that both have.
+- No period's average is outside the lowest and highest levels of a series of F64s.
+- Joining the reports of a series' two parts gives exactly the report of one pass.
+- Borders, a range, a time to read as of and a join are each refused exactly when the table above
+  says. A join's failure is the first that applies.
+- In every report, even one that was read from altered text:
+  - The borders strictly increase, and the summary keeps the rules under "In every summary".
+  - Each period's areas keep to a summary's limits. It covers no negative time, and no more than it
+    shares with the samples' span. Together the periods cover no more than the summary.
+  - The totals between two borders that enclose every sample are exactly the summary's.
+- Every report comes back unchanged from the record that it's stored as. Any other record is either
+  refused or read just as it stands.
+
 The laws about several calls are in proved.stet. The proofs take the claims of Stet's std and big as
 given, and don't cover running out of memory.
 
 ## What's only tested
-- Turning a stored summary's record into JSON or bytes and back, and reading either as an earlier
-  version wrote it.
+- Turning a stored summary's or report's record into JSON or bytes and back, and reading either as
+  an earlier version wrote it.
 - That any span and covered time which the reader accepts could come from some series. That's tried
   against every series of up to 7 µs.
-- The wording of the failures' messages.
+- That reports can be joined in any grouping, and that reporting a held level again changes no
+  period.
+- Which failure is given for bad borders or a bad range, and the wording of all the messages.
+- That adding a sample stays quick in a report with many periods. That's tried with a year of hours
+  and a million samples.
 
 The answers are also compared with two models: one adds up thin slices of time, and one works in
 exact fractions, on any levels and times.
 
 ## What's checked at run time
-A stored summary is refused as it's read if it breaks a rule under "In every summary". That can't
-catch every altered digit: a level or an area that's wrong but within those rules is still read.
+A stored summary or report is refused as it's read if it breaks a rule under "In every summary" or
+"In every report". That can't catch every altered digit: a level or an area that's wrong but within
+those rules is still read.
