@@ -159,7 +159,11 @@ fn Summary.add_sample(edit self, take sample: Sample) fails OutOfOrder {
   }
 
   if sample.at < ends.last.at { fail OutOfOrder { at: sample.at, latest: ends.last.at } }
-  @totals = @totals.plus(@rules.totals_between(ends.last, sample))
+  between = @rules.totals_between(ends.last, sample)
+  @totals = @totals.plus(between)
+
+  // The prover finds this by itself, but only by a long search.
+  proof @totals.sum_keeps_limits(old @totals, between, Totals.zero(), @rules.baseline.value())
   ends.last = sample
 }
 

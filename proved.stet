@@ -179,6 +179,7 @@ pub fn other_borders_are_ignored(
   var other = Report.new(settings, other_borders) catch _ { return true }
   proof report.empty_ones_agree(other, start, end)
   for reading in readings {
+    // Each gap adds the same share to both ranges, however their periods divide it.
     invariant report.agrees_with(other, start, end)
 
     spec before = report
@@ -224,12 +225,12 @@ pub fn reports_join_as_one_pass(
   var one_pass = Report.new(settings, borders) catch _ { return true }
   var tail = copy one_pass
   for reading in earlier {
-    invariant one_pass.borders == tail.borders and one_pass.summary.has_same_settings(tail.summary)
-
     record_in(edit one_pass, reading) catch _ { return true }
   }
 
   head = copy one_pass
+
+  // From here on, the one pass is always what joining the head to the tail would give.
   proof head.empty_tail_adds_nothing(tail)
   for reading in later {
     invariant one_pass.is_sequence_of(head, tail)
@@ -266,6 +267,8 @@ pub fn every_period_is_between_the_levels(
     invariant report.is_between(fixed.units_of(low), fixed.units_of(high))
 
     spec before = report
+
+    // The level is between the two in units as well.
     proof fixed.units_keep_order(low, level)
     proof fixed.units_keep_order(level, high)
     record_in(edit report, Reading { at, level: :float(level) }) catch _ { continue }

@@ -76,10 +76,6 @@ fn check_borders(borders: [Moment]) fails BordersError {
 
   if borders.size < 2 { fail :too_few }
   for i in 1..borders.size {
-    invariant every b in 0..i {
-      every a in 0..b { borders[a] < borders[b] }
-    }
-
     if borders[i - 1] >= borders[i] { fail :not_increasing(borders[i - 1], borders[i]) }
   }
 }
@@ -275,13 +271,6 @@ fn Rules.share(self, edit totals: [Totals], borders: [Moment], from: Sample, to:
 
   first = borders[1..].partition_point(end => end <= from.at)
   for i in first..totals.size {
-    invariant totals.size == borders.size - 1
-    invariant every j in i..totals.size { totals[j] == (old totals)[j] }
-    invariant every j in 0..i {
-      totals[j].amounts()
-        == (old totals)[j].amounts().plus(@share_of(from, to, borders[j], borders[j + 1]))
-    }
-
     if borders[i] >= to.at { break }
     totals[i] = totals[i].plus(@totals_within(from, to, borders[i], borders[i + 1]))
   }

@@ -48,11 +48,7 @@ fn read_borders(saved: [Int]) -> List<Moment>? {
   }
 
   var borders = List<Moment>()
-  for i, micros in saved {
-    invariant are_times_of(saved[..i], borders)
-
-    borders.push(try Moment.checked_from_micros(micros))
-  }
+  for micros in saved { borders.push(try Moment.checked_from_micros(micros)) }
 
   check_borders(borders) catch _ { return none }
   borders
@@ -85,8 +81,6 @@ fn read_periods(saved: [SavedTotals], baseline: Integer) -> List<Totals>? {
     invariant every j in 0..i {
       saved[j].totals(baseline) returns _ and saved[j].totals(baseline) == totals[j]
     }
-
-    invariant every earlier in totals { earlier.amounts().is_possible(baseline.value()) }
 
     totals.push(try period.totals(baseline))
   }

@@ -152,8 +152,6 @@ internal fn Totals.sum_of(parts: [Totals], first: Int, last: Int) -> Totals {
 
   var sum = Totals.zero()
   for i in first..last {
-    invariant sum.amounts() == amounts_in(parts, first, i)
-
     proof time_is_within(parts, first, i + 1, parts.size)
     sum = sum.plus(parts[i])
   }
@@ -250,8 +248,4 @@ internal proof fn Totals.possible_amounts_are_in_range(self, baseline: Int) {
   require fixed.is_in_range(baseline), @amounts().is_possible(baseline)
 
   claim @is_in_range()
-
-  prove @is_possible_above(baseline)
-
-  @possible_is_in_range(baseline)
 }

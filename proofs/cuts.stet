@@ -37,8 +37,6 @@ pub proof fn Line.whole_is_exact(self, above: Int, baseline: Int) {
       high - low,
     )
   }
-
-  prove above == falling.above_until(@length, baseline)
 }
 
 pub proof fn Line.floor_gives_area(self, cut: Int, floor: Int) {
@@ -47,8 +45,6 @@ pub proof fn Line.floor_gives_area(self, cut: Int, floor: Int) {
   require @length > 0, floor * @length <= dividend < (floor + 1) * @length
 
   claim @area_until(cut) == 2 * @from * cut + floor
-
-  floor_is_unique(floor, dividend.floor_div(@length), dividend, @length)
 }
 
 pub proof fn Line.nothing_more_is_above(self, cut: Int, above: Int, baseline: Int) {
@@ -59,9 +55,6 @@ pub proof fn Line.nothing_more_is_above(self, cut: Int, above: Int, baseline: In
   claim @above_until(cut, baseline) == above
 
   prove (@from - @to) * @length > (@from - baseline) * @length
-
-  @whole_is_exact(above, baseline)
-  @ends_are_exact(baseline)
 }
 
 proof fn floor_is_unique(a: Int, b: Int, dividend: Int, divisor: Int) {
@@ -78,12 +71,9 @@ proof fn Line.ends_are_exact(self, baseline: Int) {
   claim @area_until(0) == 0 and @above_until(0, baseline) == 0
   claim @area_until(@length) == (@from + @to) * @length
   claim is_doubled_area_above_zero(above, @from - baseline, @to - baseline, @length)
-
-  @area_is_floor(0)
-  @area_is_floor(@length)
 }
 
-pub proof fn Line.area_is_floor(self, cut: Int) {
+proof fn Line.area_is_floor(self, cut: Int) {
   spec exact = (2 * @from * @length + (@to - @from) * cut) * cut
 
   require @length > 0
@@ -105,13 +95,8 @@ proof fn Line.above_is_floor(self, cut: Int, baseline: Int) {
   if fall * cut <= height * @length {
     @area_is_floor(cut)
     prove above == @area_until(cut) - 2 * baseline * cut
-    exact = (2 * height * @length - fall * cut) * cut
-    scale_floor(above, exact, @length, fall)
-    prove fall * cut >= 0
     prove top == height * @length and left == height * @length - fall * cut
-    prove top * top - left * left == exact * fall
   } else if height > 0 {
-    prove above * fall <= height * height * @length < (above + 1) * fall
     scale_floor(above, height * height * @length, fall, @length)
   }
 }
@@ -128,28 +113,18 @@ pub proof fn Line.piece_is_accurate(self, start: Int, end: Int, baseline: Int) {
   claim @is_accurate(@piece(start, end, baseline), start, end, baseline)
 
   if start == end { return }
-  if @from == @to {
-    @level_is_exact(start, baseline)
-    @level_is_exact(end, baseline)
-  } else if @from > @to {
+  if @from > @to {
     @area_is_floor(start)
     @area_is_floor(end)
     @above_is_floor(start, baseline)
     @above_is_floor(end, baseline)
-  } else {
+  } else if @from < @to {
     backward = Line { from: @to, to: @from, length: @length }
     backward.area_is_floor(@length - start)
     backward.area_is_floor(@length - end)
     backward.above_is_floor(@length - start, baseline)
     backward.above_is_floor(@length - end, baseline)
   }
-}
-
-pub proof fn Line.level_is_exact(self, cut: Int, baseline: Int) {
-  require @from == @to, 0 <= cut <= @length
-
-  claim @area_until(cut) == 2 * @from * cut
-  claim @above_until(cut, baseline) == 2 * max(@from - baseline, 0) * cut
 }
 
 pub proof fn Line.piece_is_possible(self, start: Int, end: Int, baseline: Int) {
@@ -163,6 +138,8 @@ pub proof fn Line.piece_is_possible(self, start: Int, end: Int, baseline: Int) {
   }
 
   if start == end { return }
+
+  // A piece of a rising line is a piece of the same line run backward.
   if @from >= @to {
     @fall_is_bounded(start, end, baseline)
   } else {
@@ -193,12 +170,13 @@ proof fn Line.fall_is_bounded(self, start: Int, end: Int, baseline: Int) {
 
   (height, fall) = (@from - baseline, @from - @to)
   prove 0 <= fall * start <= fall * end <= fall * @length
+
+  // The piece's area is bounded by the line's two ends, and by the baseline if it doesn't cross.
   @compare_with_level(start, end, @from)
   @compare_with_level(start, end, @to)
   @compare_with_level(start, end, baseline)
   if fall * start <= height * @length < fall * end {
     peak = @above_until(end, baseline)
-    prove peak * fall <= height * height * @length < (peak + 1) * fall
     time = end - start
     multiply(height * @length - fall * start, height * @length, fall * time)
     @compare_with_peak(start, baseline, peak, height * time)
@@ -225,10 +203,7 @@ proof fn Line.compare_with_level(self, start: Int, end: Int, level: Int) {
   claim if excess >= 0 { area >= 2 * level * (end - start) }
   claim if excess <= 0 { area <= 2 * level * (end - start) }
 
-  @area_is_floor(start)
-  @area_is_floor(end)
   extra = area - 2 * level * (end - start)
-  prove (extra - 1) * @length < excess * (end - start) < (extra + 1) * @length
   keeps_sign(extra, excess, end - start, @length)
 }
 
@@ -254,12 +229,9 @@ proof fn Line.compare_with_peak(self, cut: Int, baseline: Int, peak: Int, bound:
 
   @area_is_floor(cut)
   scale_floor(net, (2 * height * @length - fall * cut) * cut, @length, fall)
-  scale_floor(peak, height * height * @length, fall, @length)
   scale = fall * @length
   square_is_positive(side)
-  prove (peak - net - 1) * scale < side * side < (peak - net + 1) * scale
   keeps_sign(peak - net, side * side, 1, scale)
-  keeps_sign(peak - net - bound, side * side - bound * scale, 1, scale)
 }
 
 proof fn Amounts.bounded_is_possible(self, low: Int, high: Int, baseline: Int) {
@@ -268,22 +240,4 @@ proof fn Amounts.bounded_is_possible(self, low: Int, high: Int, baseline: Int) {
   claim if fixed.is_in_range(baseline) and fixed.is_in_range(low) and fixed.is_in_range(high) {
     @is_possible(baseline)
   }
-
-  if not (fixed.is_in_range(baseline) and fixed.is_in_range(low) and fixed.is_in_range(high)) {
-    return
-  }
-
-  largest = fixed.largest()
-  below = @above - (@area - 2 * baseline * @time)
-  prove @is_between(-largest, largest)
-  fits_the_room(@above, below, largest - baseline, largest + baseline, @time)
-}
-
-proof fn fits_the_room(above: Int, below: Int, up: Int, down: Int, time: Int) {
-  require up >= 0, down >= 0
-  require (above == 0 and below <= 2 * down * time)
-    or (below == 0 and above <= 2 * up * time)
-    or (above <= up * time and below <= down * time)
-
-  claim down * above + up * below <= 2 * up * down * time
 }

@@ -7,8 +7,6 @@ proof fn Summary.empty_is_cut(self, totals: [Totals], borders: [Moment]) {
 
   claim @is_cut_into(totals, borders)
 
-  prove Amounts.zero().is_possible(@rules.baseline.value())
-
   zeros_add_up(totals, 0, totals.size)
 }
 
@@ -82,7 +80,6 @@ proof fn Summary.share_is_possible(
   to = next else return
   line = @rules.line_between(ends.last, to)
   line.piece_is_possible(cut_at(start, ends.last, to), cut_at(end, ends.last, to), baseline)
-  prove Amounts.zero().is_possible(baseline)
   before.sum_is_possible(@next_share(next, start, end), baseline)
 }
 

@@ -7,6 +7,7 @@ internal proof fn Report.empty_ones_agree(self, other: Report, start: Moment, en
 
   claim @agrees_with(other, start, end)
 
+  // Neither holds anything yet.
   @empty_range_is_zero(start, end)
   other.empty_range_is_zero(start, end)
 }
@@ -30,12 +31,8 @@ proof fn Report.uncovered_is_zero(self, first: Int, last: Int) {
   claim every i in first..last { @totals[i].is_zero() }
 
   prove every i in first..last { @totals[i].is_zero() } by {
-    prove @borders[first] <= @borders[i] and @borders[i + 1] <= @borders[last]
-    prove @summary.allows(@totals[i].amounts(), @borders[i], @borders[i + 1])
     @totals[i].amounts().no_time_is_nothing(@summary.rules.baseline.value())
   }
-
-  zeros_add_up(@totals, first, last)
 }
 
 internal proof fn Report.go_on_agreeing(
@@ -56,6 +53,8 @@ internal proof fn Report.go_on_agreeing(
   ours = @summary.ends else return
   theirs = other.summary.ends else return
   ours.last.level.equals_by_value(theirs.last.level)
+
+  // Both ranges grow by the same share of the same gap.
   @range_grows(before, ours.last, start, end)
   other.range_grows(other_before, ours.last, start, end)
 }
@@ -76,7 +75,6 @@ internal proof fn Report.enclosing_range_is_all(self, start: Moment, end: Moment
 
   first = @borders.find(start) else 0
   last = @borders.find(end) else 0
-  prove @borders[0] <= start and end <= @borders[@totals.size]
   @uncovered_is_zero(0, first)
   @uncovered_is_zero(last, @totals.size)
   ranges_add_up(@totals, 0, first, last)
@@ -175,7 +173,6 @@ internal proof fn Report.stays_between(
   ends = @summary.ends else return
   prove every i, period in @totals { period.amounts().is_between(low, high) } by {
     share = before.summary.next_share(ends.last, @borders[i], @borders[i + 1])
-    prove before.totals[i].amounts().is_between(low, high)
     if before.summary.ends is some(earlier) {
       @summary.rules.share_is_between(
         earlier.last,
