@@ -1,9 +1,9 @@
 # Notes
 
 ## Open questions about the spec
-- **May reading refuse more impossible reports than the ticket lists?** Taken as yes, where one would
-  break a rule below. So a period's areas are held to a stored summary's limits, and periods that
-  enclose every sample must add up to the summary (rule 10). Neither refuses a report that this
+- **May reading refuse more impossible reports than the ticket lists?** Taken as yes, where one
+  would break a rule below. So a period's areas are held to a stored summary's limits, and periods
+  that enclose every sample must add up to the summary (rule 10). Neither refuses a report that this
   package wrote. The alternative is to read such a report, whose answers then disagree.
 
 ## Rules that must always hold

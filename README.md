@@ -168,7 +168,8 @@ And of reports:
 - Each sample adds to each period just the part of its gap that's inside that period. That's exact
   if the level is held, and within 2^-1075 level-microseconds if it slopes. Too long a gap adds
   nothing to any period. Reading as of a time adds the last level by the same rule.
-- `periods` lists every period in order, and `totals_between` is the exact sum of those in its range.
+- `periods` lists every period in order, and `totals_between` is the exact sum of those that it
+  spans.
 - Two reports of one series have exactly the same totals between any two borders that both have.
 - No period's average is outside the lowest and highest levels of a series of F64s.
 - Joining the reports of a series' two parts gives exactly the report of one pass.
