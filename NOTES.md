@@ -1,10 +1,12 @@
 # Notes
 
 ## Open questions about the spec
-- **May reading refuse more impossible reports than the ticket lists?** Taken as yes, where one
-  would break a rule below. So a period's areas are held to a stored summary's limits, and periods
-  that enclose every sample must add up to the summary (rule 10). Neither refuses a report that this
-  package wrote. The alternative is to read such a report, whose answers then disagree.
+- **May an extension be refused because samples have already passed the last border?** The ticket
+  refuses only borders that don't increase. But a report keeps no samples, and its stored form gives
+  only one sum for all the time outside its periods. Where that sum can't be shared out, any totals
+  for the new periods would be a guess, against rule 10. So rule 10 is kept, and those extensions
+  fail with `TooLate` (see "Extending a report"). The alternative is to keep and store the samples
+  past the last border, which changes the stored form and lets a report grow with its samples.
 
 ## Rules that must always hold
 Rules 1 to 9 hold for a summary, for a report, and for each of a report's periods.
@@ -21,6 +23,8 @@ Rules 1 to 9 hold for a summary, for a report, and for each of a report's period
 10. Cutting neither loses nor invents anything. The totals between two borders are exactly the same
     whatever other borders the report has. If the two enclose every sample, they're exactly the
     plain summary's.
+11. Extending changes neither the periods that a report already has nor its plain summary.
+12. An extension that's refused changes nothing, and says why.
 
 ## Other rules that a user would notice
 - Summaries needn't touch to be joined. The stretch between them is treated as one pass would treat
@@ -58,6 +62,7 @@ Rules 1 to 9 hold for a summary, for a report, and for each of a report's period
   time, even if it's after the periods that were asked for.
 - A join shares the stretch between two reports among the periods that it crosses. The refusals, in
   order, are different settings, different borders, and overlap of the samples' spans.
+- Reading may refuse any stored report that the package couldn't have written.
 - A stored report is refused for bad borders, for a summary that would be refused alone, or unless
   it has one set of totals for each period. It's refused if a period covers negative time, or more
   than it shares with the samples' span, or if the periods together cover more than the summary. A
@@ -65,3 +70,15 @@ Rules 1 to 9 hold for a summary, for a report, and for each of a report's period
   sample, the periods must add up to exactly the summary's totals.
 - A report's size grows with its periods, and not with its samples. Adding a sample doesn't walk
   through periods that its gap doesn't touch.
+
+### Extending a report
+- Each further border adds one period at the end. They must strictly increase from the report's last
+  border, or the whole list is refused with `:not_increasing`, which comes before `TooLate`.
+- An empty list is always accepted, and changes nothing.
+- Extending isn't a sample, and doesn't end a silence. The result is the report that would have been
+  made with all the borders from the start, and it's stored in the same form.
+- If the new periods share time with the samples' span, and anything is covered outside the old
+  periods, the list is refused with `TooLate`. The exception is when all of the span that's outside
+  the old periods lies in a single new one, which then gets those totals. If a stored report was
+  altered so that the period couldn't have them, that's `TooLate` too.
+- Extending doesn't walk through the periods that are already there.
