@@ -4,7 +4,7 @@ pub module
 
 must not panic
 
-part report, report_terms, saved, saved_report, proofs/periods, proofs/report_laws
+part report, extend, report_terms, saved, saved_report, proofs/periods, proofs/report_laws
 
 import big { Integer }
 import bytes { Bytes }

@@ -2,7 +2,7 @@ import bytes
 import codec
 import gauge { Report, SavedReport, Settings, Shape }
 import json
-import ./helpers { earliest, latest, report_of, time }
+import ./helpers { earliest, latest, morning, report_of, time }
 
 const strict = Settings { max_silence: 30m }
 
@@ -45,6 +45,14 @@ test "a report's stored bytes are still read, unless they're cut short" {
   sample = codec.from_hex(stored_hex) else panic("it's hex")
   expect bytes.try_decode<Report>(sample) == report_of(samples, strict)
   for size in 0..sample.size { expect bytes.try_decode<Report>(sample[..size]) is none }
+}
+
+test "a report that an earlier version stored can be extended" {
+  sample = codec.from_hex(stored_hex) else panic("it's hex")
+  from_bytes = bytes.try_decode<Report>(sample) else panic("it's a report")
+  var report = each(json.decode<Report>(stored), from_bytes)
+  report.extend([time(13)])
+  expect report == report_of(samples, strict, morning + [time(13)])
 }
 
 test "a report reads back exactly" (settings: Settings, steps: [(u32, F64)]) {
