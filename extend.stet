@@ -18,10 +18,28 @@ pub fn Report.extend(edit self, borders: [Moment]) fails BordersError | TooLate 
   last_border = @borders[@totals.size]
   check_borders([last_border] + borders)
 
-  if @summary.span() is some(span) and @summary.time_within(last_border, end) > 0s {
-    fail TooLate { last_border, latest: span.end }
+  var added = List.filled(borders.size, Totals.zero())
+  if @summary.span() is some(span)
+      and @summary.time_within(last_border, end) > 0s
+      and @outside != Totals.zero() {
+    position = @place_for_outside(span, borders) else fail TooLate { last_border, latest: span.end }
+    swap(edit added[position], edit @outside)
   }
 
   @borders.extend(borders)
-  @totals.grow_by(borders.size, Totals.zero())
+  @totals.append(added)
+}
+
+// What's outside the periods is a single sum, which can't be split. Returns the position of the
+// further border whose period is known to hold all of it, if there is one.
+fn Report.place_for_outside(self, span: Span, further: [Moment]) -> Int? {
+  if span.start < @borders[0] { return none }
+  position = try further.find_where(border => span.end <= border)
+  if position > 0 and span.start < further[position - 1] { return none }
+
+  // Only a stored report that was altered can have a sum that the period couldn't hold.
+  if @outside.covered > @summary.time_within(@borders[@totals.size], span.end) { return none }
+  Totals { covered, doubled_area, doubled_area_above } = @outside
+  _ = try Totals.checked(covered, doubled_area, doubled_area_above, @summary.rules.baseline)
+  position
 }

@@ -48,6 +48,8 @@ pub type Report {
   pub readonly borders: List<Moment>,
   // Item i is for the period from border i to border i + 1.
   totals: List<Totals>,
+  // What the summary has beyond the periods. It's kept so that extending needn't add them up.
+  outside: Totals,
 }
   claim are_borders(@borders) and @summary.is_cut_into(@totals, @borders)
 
@@ -68,7 +70,7 @@ pub fn Report.new(settings: Settings, take borders: List<Moment>) -> Report fail
   summary = Summary.new(settings)
   totals = List.filled(borders.size - 1, Totals.zero())
   proof summary.empty_is_cut(totals, borders)
-  Report { summary, borders, totals }
+  Report { summary, borders, totals, outside: Totals.zero() }
 }
 
 fn check_borders(borders: [Moment]) fails BordersError {
@@ -115,7 +117,11 @@ fn Report.add_sample(edit self, sample: Sample) fails OutOfOrder {
 
   previous = @summary.ends.map(ends => ends.last)
   @summary.add_sample(sample)
-  if previous is some(last) { @summary.rules.share(edit @totals, @borders, last, sample) }
+  if previous is some(last) {
+    @summary.rules.share(edit @totals, @borders, last, sample)
+    @summary.rules.add_outside(edit @outside, @borders, last, sample)
+  }
+
   proof @summary.stays_cut(@totals, old self, sample)
 }
 
@@ -245,12 +251,14 @@ fn Report.followed_by(self, later: Report, take summary: Summary) -> Report {
   claim result.is_sequence_of(self, later)
 
   var totals = List.filled_by(@totals.size, i => @totals[i].plus(later.totals[i]))
+  var outside = @outside.plus(later.outside)
   if @summary.ends is some(ours) and later.summary.ends is some(theirs) {
     summary.rules.share(edit totals, @borders, ours.last, theirs.first)
+    summary.rules.add_outside(edit outside, @borders, ours.last, theirs.first)
   }
 
   proof summary.join_is_cut(totals, self, later)
-  Report { summary, borders: @borders, totals }
+  Report { summary, borders: @borders, totals, outside }
 }
 
 // Adds the gap between two consecutive samples to the periods that it touches, and visits no
@@ -274,6 +282,18 @@ fn Rules.share(self, edit totals: [Totals], borders: [Moment], from: Sample, to:
     if borders[i] >= to.at { break }
     totals[i] = totals[i].plus(@totals_within(from, to, borders[i], borders[i + 1]))
   }
+}
+
+// Adds the parts of that gap that are before the first border or after the last.
+fn Rules.add_outside(self, edit outside: Totals, borders: [Moment], from: Sample, to: Sample) {
+  proved require from.at <= to.at, are_borders(borders)
+
+  (start, end) = (borders[0], borders[borders.size - 1])
+  if from.at < start {
+    outside = outside.plus(@totals_within(from, to, from.at, start))
+  }
+
+  if end < to.at { outside = outside.plus(@totals_within(from, to, end, to.at)) }
 }
 
 // Returns the totals of as much of the gap between two samples as lies from start to end.

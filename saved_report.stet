@@ -37,7 +37,8 @@ pub Report is StandIn {
     borders = try read_borders(saved.borders_us)
     totals = try read_periods(saved.periods, summary.rules.baseline)
     if not summary.can_be_cut_into(totals, borders) { return none }
-    Report { summary, borders, totals }
+    outside = summary.totals.minus(Totals.sum_of(totals, 0, totals.size))
+    Report { summary, borders, totals, outside }
   }
 }
 

@@ -140,6 +140,14 @@ internal fn Totals.plus(self, other: Totals) -> Totals {
   }
 }
 
+internal fn Totals.minus(self, other: Totals) -> Totals {
+  Totals {
+    covered: @covered - other.covered,
+    doubled_area: @doubled_area.sub(other.doubled_area),
+    doubled_area_above: @doubled_area_above.sub(other.doubled_area_above),
+  }
+}
+
 // Adds up the parts from position `first` up to, but not including, `last`.
 internal fn Totals.sum_of(parts: [Totals], first: Int, last: Int) -> Totals {
   require 0 <= first <= last <= parts.size

@@ -133,6 +133,49 @@ test "it's too late if two series with the same report would fill the new period
   expect report == before
 }
 
+test "samples that have passed the last border count for the one new period that they're in" {
+  var report = stored_each_way(report_of([(time(9), 4.0), (time(10, 5), 8.0)], borders: first_hour))
+  expect report.extend([time(10, 5) - 1us]) fails TooLate(_)
+  report.extend([each(time(10, 5), time(11)), time(12)])
+  expect covered_times(report.periods()) == [60m, 5m, 0m]
+  expect averages(report.periods()) == [4.0, 4.0, none]
+  expect report.totals_between(time(9), time(12)) == report.summary.totals
+}
+
+test "it isn't too late where the new periods' totals are known, even after a join" {
+  samples = each<List<(Moment, F64)>>(
+    // Nothing is covered outside the first hour.
+    [(time(10, 30), 1.0)],
+    [(time(7), 1.0), (time(9), 2.0), (time(9, 20), 3.0), (time(11, 30), 4.0)],
+    // All that's outside it is in a single new period.
+    [(time(9, 50), 1.0), (time(10, 10), 2.0), (time(10, 30), 3.0), (time(11), 4.0)],
+    [(time(11), 1.0), (time(11, 30), 2.0)],
+    // The samples are all beyond the new periods.
+    [(time(12), 1.0), (time(12, 30), 2.0)],
+  )
+
+  settings = Settings { shape: :sloping, max_silence: 30m, baseline: 1.7 }
+  cut = each(0..samples.size)
+  var report = report_of(samples[..cut], settings, first_hour)
+    .join(report_of(samples[cut..], settings, first_hour))
+  report.extend(morning[2..])
+  expect report == report_of(samples, settings)
+}
+
+test "an altered report can't be extended into one that wouldn't be read" {
+  var saved = report_of([(time(9), 0.0), (time(10, 5), 0.0)], borders: first_hour).stand_in()
+  if each(true, false) {
+    saved.periods[0].covered_us -= 1
+  } else {
+    saved.periods[0].doubled_area_above = "1"
+  }
+
+  before = json.decode<Report>(json.encode(saved))
+  var report = copy before
+  expect report.extend([time(11)]) fails TooLate(_)
+  expect report == before
+}
+
 test "an extension that's too late says why" {
   refusal = TooLate { last_border: time(10), latest: time(12) }
   expect "{refusal}"
