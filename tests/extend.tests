@@ -1,5 +1,5 @@
 import bytes
-import gauge { BordersError, Report, Settings, TooLate }
+import gauge { BordersError, Report, Settings, Shape, TooLate }
 import json
 import ./helpers { averages, covered_times, morning, report_of, time }
 
@@ -181,4 +181,66 @@ test "an extension that's too late says why" {
   expect "{refusal}"
     == "the samples run past the last border, at {time(10)}, until {time(12)}, "
       + "and the new periods' share of them isn't known"
+}
+
+type Hours = Int where 0 <= it <= 3
+type Length = Int where 1 <= it <= 3
+type Lengths = List<Length> where it.size <= 3
+type Step = add(Hours, i8) | extend(Lengths) | store
+
+// Goes through the span hour by hour, and sees where each would be once the borders were added.
+fn is_too_late(report: Report, further: [Moment]) -> Bool {
+  span = report.summary.span() else return false
+  if report.periods().sum(period => period.totals.covered.micros())
+      == report.summary.totals.covered.micros() {
+    return false
+  }
+
+  borders = report.borders + further
+  var new_periods = Set<Int>(), is_any_left_out = false, hour = span.start
+  while hour < span.end {
+    passed = borders.count(border => border <= hour)
+    if passed == 0 or passed == borders.size {
+      is_any_left_out = true
+    } else if passed >= report.borders.size {
+      new_periods.add(passed)
+    }
+
+    hour += 1h
+  }
+
+  new_periods.size > 1 or (new_periods.size == 1 and is_any_left_out)
+}
+
+test "whenever it's extended or stored, a report equals one that had its borders from the start" (
+  shape: Shape,
+  silence: Hours?,
+  head_start: Hours,
+  steps: [Step],
+) {
+  settings = Settings { shape, max_silence: silence.map(n => n * 1h), baseline: 0.1 }
+  var borders = copy first_hour, samples = List<(Moment, F64)>(), now = time(10 - head_start)
+  var report = Report.new(settings, borders)
+  for step in steps {
+    match step {
+      :add(gap, level) => {
+        now += gap * 1h
+        samples.push((now, F64(level)))
+        report.add_int(now, level)
+      }
+      :extend(lengths) => {
+        last = borders[borders.size - 1]
+        further = List.filled_by(lengths.size, i => last + lengths[..i + 1].sum() * 1h)
+        if is_too_late(report, further) {
+          expect report.extend(further) fails TooLate(_)
+        } else {
+          report.extend(further)
+          borders.extend(further)
+        }
+      }
+      :store => report = json.decode<Report>(json.encode(report))
+    }
+
+    expect report == report_of(samples, settings, borders)
+  }
 }

@@ -170,8 +170,7 @@ test "segments between extreme levels give the answers of exact fractions" {
   }
 }
 
-fn report_of(settings: Settings, readings: [Reading], borders: [Moment]) -> Report {
-  var report = Report.new(settings, borders)
+fn record(edit report: Report, readings: [Reading]) {
   for reading in readings {
     match reading.level {
       :whole(level) => report.add_int(reading.at, level)
@@ -179,7 +178,27 @@ fn report_of(settings: Settings, readings: [Reading], borders: [Moment]) -> Repo
       :tenths(count) => report.add(reading.at, F64(count) / 10.0)
     }
   }
+}
 
+fn report_of(settings: Settings, readings: [Reading], borders: [Moment]) -> Report {
+  var report = Report.new(settings, borders)
+  record(edit report, readings)
+  report
+}
+
+// Starts with one period, and adds each border only when a reading is about to need it.
+fn grown_report_of(settings: Settings, readings: [Reading], borders: [Moment]) -> Report {
+  var report = Report.new(settings, borders[..2]), known = 2
+  for reading in readings {
+    while known < borders.size and borders[known - 1] < reading.at {
+      report.extend([borders[known]])
+      known += 1
+    }
+
+    record(edit report, [reading])
+  }
+
+  report.extend(borders[known..])
   report
 }
 
@@ -227,7 +246,9 @@ fn error_of(doubled_area: Str, exact: Fraction) -> Fraction {
 
 fn expect_exact_periods(settings: Settings, readings: [Reading], borders: [Moment]) {
   ten_to_323 = Integer.parse_decimal("1" + "0".repeat(323)) else panic("it's well formed")
-  for i, period in report_of(settings, readings, borders).stand_in().periods {
+  report = report_of(settings, readings, borders)
+  expect grown_report_of(settings, readings, borders) == report
+  for i, period in report.stand_in().periods {
     exact = period_model(settings, readings, borders[i], borders[i + 1])
     expect period.covered_us == exact.covered.micros()
     errors = [
