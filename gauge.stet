@@ -137,7 +137,7 @@ pub fn Summary.add(edit self, at: Moment, level: F64) fails OutOfOrder | NotFini
   claim if succeeds and fixed.from_float(level) is some(units) { @continues(old self, at, units) }
 
   exact = fixed.from_float(level) else fail NotFinite { at }
-  @add_sample(Sample { at, level: exact })
+  _ = @add_sample(Sample { at, level: exact })
 }
 
 // The same as add, for an Int. It's exact even where an F64 couldn't hold the number.
@@ -147,15 +147,16 @@ pub fn Summary.add_int(edit self, at: Moment, level: Int) fails OutOfOrder {
   claim if fails OutOfOrder(refusal) { @explains(refusal, at) }
   claim if fails { self == old self } else { @continues(old self, at, fixed.from_int(level)) }
 
-  @add_sample(Sample { at, level: fixed.from_int(level) })
+  _ = @add_sample(Sample { at, level: fixed.from_int(level) })
 }
 
-fn Summary.add_sample(edit self, take sample: Sample) fails OutOfOrder {
+// Returns what the sample added to the totals.
+fn Summary.add_sample(edit self, take sample: Sample) -> Totals fails OutOfOrder {
   proved require fixed.is_in_range(sample.level.value())
 
   edit ends = @ends else {
     @ends = Ends { first: sample, last: sample }
-    return
+    return Totals.zero()
   }
 
   if sample.at < ends.last.at { fail OutOfOrder { at: sample.at, latest: ends.last.at } }
@@ -165,6 +166,7 @@ fn Summary.add_sample(edit self, take sample: Sample) fails OutOfOrder {
   // The prover finds this by itself, but only by a long search.
   proof @totals.sum_keeps_limits(old @totals, between, Totals.zero(), @rules.baseline.value())
   ends.last = sample
+  between
 }
 
 // Returns the totals with the last level held until `now`, or just the totals so far if that would

@@ -116,8 +116,11 @@ fn Report.add_sample(edit self, sample: Sample) fails OutOfOrder {
   claim if fails { self == old self } else { @continues(old self, sample.at, sample.level) }
 
   previous = @summary.ends.map(ends => ends.last)
-  @summary.add_sample(sample)
-  if previous is some(last) {
+  gained = @summary.add_sample(sample)
+  if sample.at <= @borders[0] or (previous is some(last) and @borders[@totals.size] <= last.at) {
+    // The gap misses every period, so its totals needn't be worked out again.
+    @outside = @outside.plus(gained)
+  } else if previous is some(last) {
     @summary.rules.share(edit @totals, @borders, last, sample)
     @summary.rules.add_outside(edit @outside, @borders, last, sample)
   }
