@@ -4,7 +4,8 @@ pub module
 
 must not panic
 
-part report, extend, report_terms, saved, saved_report, proofs/periods, proofs/report_laws
+part report, extend, report_terms, saved, saved_report
+part proofs/periods, proofs/report_laws, proofs/extension
 
 import big { Integer }
 import bytes { Bytes }

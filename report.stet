@@ -52,6 +52,7 @@ pub type Report {
   outside: Totals,
 }
   claim are_borders(@borders) and @summary.is_cut_into(@totals, @borders)
+  claim @outside.amounts() == @summary.amounts_beyond(@totals)
 
 pub Report is Equal
 
@@ -115,6 +116,7 @@ fn Report.add_sample(edit self, sample: Sample) fails OutOfOrder {
   claim if fails OutOfOrder(refusal) { @summary.explains(refusal, sample.at) }
   claim if fails { self == old self } else { @continues(old self, sample.at, sample.level) }
 
+  proof accumulated.time_is_within(@totals, 0, 0, @totals.size)
   previous = @summary.ends.map(ends => ends.last)
   gained = @summary.add_sample(sample)
   if sample.at <= @borders[0] or (previous is some(last) and @borders[@totals.size] <= last.at) {
@@ -253,6 +255,8 @@ fn Report.followed_by(self, later: Report, take summary: Summary) -> Report {
 
   claim result.is_sequence_of(self, later)
 
+  proof accumulated.time_is_within(@totals, 0, 0, @totals.size)
+  proof accumulated.time_is_within(later.totals, 0, 0, later.totals.size)
   var totals = List.filled_by(@totals.size, i => @totals[i].plus(later.totals[i]))
   var outside = @outside.plus(later.outside)
   if @summary.ends is some(ours) and later.summary.ends is some(theirs) {
@@ -291,7 +295,15 @@ fn Rules.share(self, edit totals: [Totals], borders: [Moment], from: Sample, to:
 fn Rules.add_outside(self, edit outside: Totals, borders: [Moment], from: Sample, to: Sample) {
   proved require from.at <= to.at, are_borders(borders)
 
+  // A sum of Durations would be clamped beyond this.
+  proved require 0 <= outside.covered.micros() <= (1 << 60) - (to.at - from.at).micros()
+
+  claim outside.amounts() == (old outside).amounts()
+    .plus(@all_of(from, to))
+    .minus(@share_of(from, to, borders[0], borders[borders.size - 1]))
+
   (start, end) = (borders[0], borders[borders.size - 1])
+  proof @three_shares_are_all(from, to, start, end)
   if from.at < start {
     outside = outside.plus(@totals_within(from, to, from.at, start))
   }

@@ -16,6 +16,11 @@ spec fn Summary.is_cut_into(self, totals: [Totals], borders: [Moment]) -> Bool {
     and every i, period in totals { @allows(period.amounts(), borders[i], borders[i + 1]) }
 }
 
+// What a summary has that none of these periods does.
+spec fn Summary.amounts_beyond(self, totals: [Totals]) -> Amounts {
+  @totals.amounts().minus(amounts_in(totals, 0, totals.size))
+}
+
 // Whether the time from start to end could have these amounts, given the samples' span.
 spec fn Summary.allows(self, amounts: Amounts, start: Moment, end: Moment) -> Bool {
   amounts.is_possible(@rules.baseline.value())
@@ -120,6 +125,38 @@ spec fn Report.joins_into(self, totals: [Totals], tail: Report) -> Bool {
     between = @summary.next_share(tail.summary.first_sample(), @borders[i], @borders[i + 1])
     period.amounts() == @totals[i].amounts().plus(between).plus(tail.totals[i].amounts())
   }
+}
+
+// Whether these borders strictly increase from the report's last one.
+spec fn Report.can_be_followed_by(self, further: [Moment]) -> Bool {
+  every j, border in further {
+    @borders[@totals.size] < border and every i in 0..j { further[i] < border }
+  }
+}
+
+// Whether the samples so far are known to have left the periods up to these borders empty.
+spec fn Report.leaves_empty(self, further: [Moment]) -> Bool {
+  ends = @summary.ends else return true
+  end = further.last() else return true
+  @outside.is_zero() or overlap(@borders[@totals.size], end, ends.first.at, ends.last.at) == 0
+}
+
+// Whether the period up to one further border has all of the span that's outside the old periods,
+// and could have its totals.
+spec fn Report.holds_outside(self, further: [Moment], position: Int) -> Bool {
+  ends = @summary.ends else return false
+  0 <= position < further.size
+    and @borders[0] <= ends.first.at
+    and (position == 0 or further[position - 1] <= ends.first.at)
+    and ends.last.at <= further[position]
+    and @summary.allows(@outside.amounts(), @borders[@totals.size], ends.last.at)
+}
+
+// Whether this has the summary and the periods of `before`, and then these further borders.
+internal spec fn Report.extends(self, before: Report, further: [Moment]) -> Bool {
+  @summary == before.summary
+    and @borders == before.borders + further
+    and every i, period in before.totals { @totals[i] == period }
 }
 
 // Whether these periods run from each border to the next.

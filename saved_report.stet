@@ -37,6 +37,7 @@ pub Report is StandIn {
     borders = try read_borders(saved.borders_us)
     totals = try read_periods(saved.periods, summary.rules.baseline)
     if not summary.can_be_cut_into(totals, borders) { return none }
+    proof accumulated.time_is_within(totals, 0, 0, totals.size)
     outside = summary.totals.minus(Totals.sum_of(totals, 0, totals.size))
     Report { summary, borders, totals, outside }
   }
@@ -187,6 +188,8 @@ internal proof fn Report.reads_back(self) {
 
     prove totals == @totals
   }
+
+  if Report.from_stand_in(saved) is some(found) { found.outside.equals_by_amounts(@outside) }
 }
 
 proof fn SavedTotals.reads_back(self, totals: Totals, baseline: Integer) {

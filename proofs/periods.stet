@@ -5,7 +5,7 @@ proof fn Summary.empty_is_cut(self, totals: [Totals], borders: [Moment]) {
   require @ends is none, are_borders(borders), totals.size == borders.size - 1
   require every period in totals { period.is_zero() }
 
-  claim @is_cut_into(totals, borders)
+  claim @is_cut_into(totals, borders) and @amounts_beyond(totals) == Amounts.zero()
 
   zeros_add_up(totals, 0, totals.size)
 }
@@ -25,6 +25,14 @@ proof fn Summary.stays_cut(self, totals: [Totals], before: Report, sample: Sampl
   require @continues(before.summary, sample.at, sample.level), before.grows_into(totals, sample)
 
   claim @is_cut_into(totals, borders)
+  claim @amounts_beyond(totals)
+    == if before.summary.ends is some(ends) {
+      before.outside.amounts()
+        .plus(@rules.all_of(ends.last, sample))
+        .minus(@rules.share_of(ends.last, sample, borders[0], borders[totals.size]))
+    } else {
+      before.outside.amounts()
+    }
 
   before.growth_adds_up(totals, sample, 0, totals.size)
   if before.summary.ends is some(ends) {
@@ -39,12 +47,20 @@ proof fn Summary.stays_cut(self, totals: [Totals], before: Report, sample: Sampl
 
 proof fn Summary.join_is_cut(self, totals: [Totals], head: Report, tail: Report) {
   spec borders = head.borders
+  spec apart = head.outside.amounts().plus(tail.outside.amounts())
   spec next = tail.summary.first_sample()
 
   require borders == tail.borders, @is_sequence_of(head.summary, tail.summary)
   require head.joins_into(totals, tail)
 
   claim @is_cut_into(totals, borders)
+  claim @amounts_beyond(totals)
+    == if head.summary.ends is some(ends) and next is some(sample) {
+      apart.plus(@rules.all_of(ends.last, sample))
+        .minus(@rules.share_of(ends.last, sample, borders[0], borders[totals.size]))
+    } else {
+      apart
+    }
 
   head.join_adds_up(totals, tail, totals.size)
   if head.summary.ends is some(ends) and next is some(sample) {
@@ -103,6 +119,16 @@ proof fn Rules.share_is_within_all(self, from: Sample, to: Sample, start: Moment
 
   claim share.time <= @all_of(from, to).time
   claim if start <= from.at and to.at <= end { share == @all_of(from, to) }
+}
+
+// A gap is what's before two times, what's between them and what's after them.
+proof fn Rules.three_shares_are_all(self, from: Sample, to: Sample, start: Moment, end: Moment) {
+  spec early = if from.at < start { @share_of(from, to, from.at, start) } else { Amounts.zero() }
+  spec late = if end < to.at { @share_of(from, to, end, to.at) } else { Amounts.zero() }
+
+  require from.at <= to.at, start <= end
+
+  claim early.plus(@share_of(from, to, start, end)).plus(late) == @all_of(from, to)
 }
 
 proof fn Summary.shares_add_up(self, next: Sample?, start: Moment, middle: Moment, end: Moment) {

@@ -155,6 +155,9 @@ internal proof fn Report.sequence_is_unique(self, other: Report, head: Report, t
   prove every i, period in @totals { period == other.totals[i] } by {
     period.equals_by_amounts(other.totals[i])
   }
+
+  prove @totals == other.totals
+  @outside.equals_by_amounts(other.outside)
 }
 
 internal proof fn Report.stays_between(
