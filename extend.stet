@@ -18,12 +18,7 @@ pub fn Report.extend(edit self, borders: [Moment]) fails BordersError | TooLate 
 
   claim terminates
   claim (fails BordersError(_)) == not before.can_be_followed_by(borders)
-  claim if before.can_be_followed_by(borders) {
-    succeeds
-      == (before.leaves_empty(borders)
-        or any i in 0..borders.size { before.holds_outside(borders, i) })
-  }
-
+  claim if before.can_be_followed_by(borders) { succeeds == before.can_fill(borders) }
   claim if fails TooLate(refusal) {
     @borders.last() == refusal.last_border
       and @summary.span() is some(span)

@@ -292,3 +292,35 @@ pub fn every_period_is_between_the_levels(
   proof fixed.nearest_keeps_order(average, area, 2 * totals.covered.micros(), high)
   low <= average <= high
 }
+
+// Extending loses nothing and invents nothing: it gives the report that had every border from the
+// start. Good borders are only ever refused once a sample has passed the last one.
+pub fn extending_matches_having_every_border(
+  settings: Settings,
+  borders: List<Moment>,
+  further: List<Moment>,
+  readings: [Reading],
+) -> Bool {
+  claim succeeds and result
+
+  var short = Report.new(settings, borders) catch _ { return true }
+  var long = Report.new(settings, borders + further) catch _ { return true }
+  proof long.empty_one_extends(short, further)
+  for reading in readings {
+    invariant short.borders == borders and long.extends(short, further)
+
+    spec before = long
+    spec short_before = short
+    record_in(edit long, reading) catch _ { return true }
+    record_in(edit short, reading)
+    proof long.goes_on_extending(short, before, short_before, further, reading.at, reading.units())
+  }
+
+  var extended = copy short
+  extended.extend(further) catch _ {
+    return short.summary.span() is some(span) and span.end > borders[borders.size - 1]
+  }
+
+  proof extended.extension_is_unique(long, short, further)
+  extended == long
+}

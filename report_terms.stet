@@ -134,6 +134,11 @@ spec fn Report.can_be_followed_by(self, further: [Moment]) -> Bool {
   }
 }
 
+// Whether the report can tell what its samples gave each of the periods up to these borders.
+internal spec fn Report.can_fill(self, further: [Moment]) -> Bool {
+  @leaves_empty(further) or any i in 0..further.size { @holds_outside(further, i) }
+}
+
 // Whether the samples so far are known to have left the periods up to these borders empty.
 spec fn Report.leaves_empty(self, further: [Moment]) -> Bool {
   ends = @summary.ends else return true

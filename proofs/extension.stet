@@ -60,3 +60,107 @@ proof fn one_period_is_all(totals: [Totals], first: Int, only: Int) {
   zeros_add_up(totals, only + 1, totals.size)
   ranges_add_up(totals, first, only + 1, totals.size)
 }
+
+internal proof fn Report.empty_one_extends(self, short: Report, further: [Moment]) {
+  require @summary == short.summary, @summary.span() is none, @borders == short.borders + further
+
+  claim @extends(short, further)
+
+  @uncovered_is_zero(0, @totals.size)
+  short.uncovered_is_zero(0, short.totals.size)
+  prove every i, period in short.totals { @totals[i] == period } by {
+    period.equals_by_amounts(@totals[i])
+  }
+}
+
+internal proof fn Report.goes_on_extending(
+  self,
+  short: Report,
+  before: Report,
+  short_before: Report,
+  further: [Moment],
+  at: Moment,
+  units: Int,
+) {
+  require before.extends(short_before, further)
+  require @follows(before, at, units), short.follows(short_before, at, units)
+  require not before.summary.ends_after(at)
+
+  claim @extends(short, further)
+
+  ours = @summary.ends else return
+  theirs = short.summary.ends else return
+  ours.last.level.equals_by_value(theirs.last.level)
+  @summary.continuation_is_unique(short.summary, before.summary, ours.last)
+  prove every i, period in short.totals { @totals[i] == period } by {
+    prove @borders[i] == short.borders[i] and @borders[i + 1] == short.borders[i + 1]
+    prove before.totals[i] == short_before.totals[i]
+    period.equals_by_amounts(@totals[i])
+  }
+}
+
+proof fn Summary.continuation_is_unique(self, other: Summary, before: Summary, sample: Sample) {
+  require not before.ends_after(sample.at), @continues(before, sample.at, sample.level)
+  require other.continues(before, sample.at, sample.level)
+
+  claim self == other
+
+  if before.ends is some(ends) {
+    @rules.gain_is_all(before.totals, @totals, ends.last, sample)
+    @rules.gain_is_all(before.totals, other.totals, ends.last, sample)
+  }
+
+  @totals.equals_by_amounts(other.totals)
+}
+
+// Unless it's too late, a report's own rules leave only one way to fill the new periods.
+internal proof fn Report.extension_is_unique(
+  self,
+  other: Report,
+  short: Report,
+  further: [Moment],
+) {
+  require @extends(short, further), other.extends(short, further), short.can_fill(further)
+
+  claim self == other
+
+  prove every i, period in @totals { period == other.totals[i] } by {
+    if i >= short.totals.size {
+      @new_period_is_known(short, further, i - short.totals.size)
+      other.new_period_is_known(short, further, i - short.totals.size)
+      period.equals_by_amounts(other.totals[i])
+    }
+  }
+
+  prove @totals == other.totals
+
+  @outside.equals_by_amounts(other.outside)
+}
+
+proof fn Report.new_period_is_known(self, short: Report, further: [Moment], position: Int) {
+  spec size = short.totals.size
+  spec is_filled = not short.leaves_empty(further) and short.holds_outside(further, position)
+
+  require @extends(short, further), short.can_fill(further), 0 <= position < further.size
+
+  claim @totals[size + position].amounts()
+    == if is_filled { short.outside.amounts() } else { Amounts.zero() }
+
+  at = size + position
+  equal_periods_add_up(@totals, short.totals, size)
+  ranges_add_up(@totals, 0, size, at)
+  ranges_add_up(@totals, 0, at + 1, @totals.size)
+  prove @borders[at + 1] == further[position] and @borders[size] == short.borders[size]
+  prove position == 0 or @borders[at] == further[position - 1]
+  prove every i, border in further { @borders[size + 1 + i] == border }
+  if is_filled {
+    @uncovered_is_zero(at + 1, @totals.size)
+    if position > 0 { @uncovered_is_zero(size, at) }
+  } else {
+    // Either it shares no time with the span, or the old periods have all that's covered.
+    accumulated.time_is_within(@totals, size, at, @totals.size)
+    accumulated.time_is_within(@totals, at + 1, @totals.size, @totals.size)
+    prove @summary.allows(@totals[at].amounts(), @borders[at], @borders[at + 1])
+    @totals[at].amounts().no_time_is_nothing(@summary.rules.baseline.value())
+  }
+}
