@@ -106,10 +106,46 @@ Keep that last sample yourself, since a report doesn't give it back. Don't make 
 border, which would hide a silence and bend a slope. Each month's periods get just their own part of
 the gap that they share, but both plain summaries hold all of it, so those overlap.
 
+Or keep the one report, and extend it with further borders. Each adds a period at the end. Extending
+isn't a sample, so the gap to the next one is shared among old and new periods as usual.
+
+```stet
+import local/gauge { Report, Settings }
+
+fn main() {
+  midnight = Moment.from_seconds(1_798_761_600)
+  var report = Report.new(Settings {}, [midnight + 9h, midnight + 10h])
+  report.add(midnight + 8h + 30m, 4.0)
+  report.add(midnight + 9h + 45m, 20.0)
+
+  // Extend first, and then add the sample that's past the old last border.
+  report.extend([midnight + 11h, midnight + 12h])
+  report.add(midnight + 11h + 30m, 0.0)
+
+  // Prints "38 level-hours".
+  Console.print("{report.totals_between(midnight + 9h, midnight + 12h).area(1h)} level-hours")
+}
+```
+
+Extend when the borders become known as you go, or when you'll want totals across old and new
+periods. Start a new report when the old one is finished and can be put away, since a report keeps
+all its periods, and storing, joining or listing it goes through every one.
+
+**Extend before you add a sample that's after the last border.** For all the time outside its
+periods a report has just one sum, which it can't split. So a later extension fails with `TooLate`,
+unless one of these holds:
+- Nothing outside the old periods is covered, as after too long a silence.
+- The new periods share no time with the samples' span.
+- All of the span that's outside the old periods is in a single new one. That can't be so if there's
+  a sample before the first border.
+
+After `TooLate` the report is as it was, and you can still start a new one from the last sample.
+
 | On a `Report` | What it does |
 |-|-|
 | `Report.new(settings, borders)` | Fails with `:too_few` if there are fewer than two borders, or with `:not_increasing` unless they strictly increase. |
 | `add(at, level)`, `add_int(at, level)` | Takes and refuses the same samples as a summary. |
+| `extend(borders)` | Adds a period at the end for each border. Fails with `:not_increasing` unless they strictly increase from the last border, or else with `TooLate`, as above. An empty list changes nothing. |
 | `periods()` | Every period in order, with its `start`, `end` and `totals`, even if nothing in it is covered. |
 | `totals_between(start, end)` | The totals from one border to a later one. Fails with `:not_a_border` or `:end_not_after_start`. |
 | `periods_until(now)`, `totals_between_until(start, end, now)` | The same, with the last level held until `now` as in `totals_until`. These also fail with `OutOfOrder` if `now` is before the latest sample. |
@@ -133,7 +169,9 @@ an answer took about 0.1 µs.
 A report's held totals are exact too. Where a border cuts a slope, an area may be rounded by less
 than 10^-323 level-microseconds, and what one side of the border loses the other gains. A report's
 size grows with its periods, and not with its samples. Adding a sample takes about twice as long as
-for a summary, if its gap is in one period. That period is found by a binary search.
+for a summary, if its gap is in one period. That period is found by a binary search. Extending
+doesn't walk through the periods that are there. Adding a sample and an hour, a million times over,
+took about a second.
 
 ## What's proved
 - No call panics, and every call on a `Summary`, a `Report` or their `Totals` ends. A negative
@@ -175,6 +213,11 @@ And of reports:
 - Joining the reports of a series' two parts gives exactly the report of one pass.
 - Borders, a range, a time to read as of and a join are each refused exactly when the table above
   says. A join's failure is the first that applies.
+- Extending keeps a report's periods and its summary, and adds just the given borders. It gives
+  exactly the report that the same samples would have made with all those borders from the start.
+- An extension is refused exactly when its borders don't increase, or else when it's too late as
+  described above, and then changes nothing. `TooLate` holds the last border and the latest sample's
+  time. The proof also allows it if the single new period couldn't hold the sum that it would get.
 - In every report, even one that was read from altered text:
   - The borders strictly increase, and the summary keeps the rules under "In every summary".
   - Each period's areas keep to a summary's limits. It covers no negative time, and no more than it
@@ -195,7 +238,9 @@ given, and don't cover running out of memory.
   period.
 - Which failure is given for bad borders or a bad range, and the wording of all the messages.
 - That adding a sample stays quick in a report with many periods. That's tried with a year of hours
-  and a million samples.
+  and a million samples. Extending is tried 100,000 times over.
+- That the single new period of a late extension can always hold its sum, unless the report was read
+  from altered text.
 
 The answers are also compared with two models: one adds up thin slices of time, and one works in
 exact fractions, on any levels and times.
