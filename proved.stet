@@ -307,6 +307,7 @@ pub fn extending_matches_having_every_border(
   var long = Report.new(settings, borders + further) catch _ { return true }
   proof long.empty_one_extends(short, further)
   for reading in readings {
+    // The periods that both have get the same share of each gap.
     invariant short.borders == borders and long.extends(short, further)
 
     spec before = long

@@ -31,16 +31,7 @@ proof fn Report.extension_is_cut(self, totals: [Totals], further: [Moment], fill
       @uncovered_is_zero(0, size)
     }
   }
-
-  zero_is_possible(@summary.rules.baseline.value())
-  prove every i, period in totals {
-    @summary.allows(period.amounts(), borders[i], borders[i + 1])
-  } by {
-    cases i < size
-  }
 }
-
-proof fn zero_is_possible(baseline: Int) { claim Amounts.zero().is_possible(baseline) }
 
 proof fn equal_periods_add_up(totals: [Totals], others: [Totals], last: Int) {
   require 0 <= last <= min(totals.size, others.size), every i in 0..last { totals[i] == others[i] }
@@ -56,6 +47,7 @@ proof fn one_period_is_all(totals: [Totals], first: Int, only: Int) {
 
   claim amounts_in(totals, first, totals.size) == totals[only].amounts()
 
+  // There's nothing on either side of it.
   zeros_add_up(totals, first, only)
   zeros_add_up(totals, only + 1, totals.size)
   ranges_add_up(totals, first, only + 1, totals.size)
@@ -93,8 +85,6 @@ internal proof fn Report.goes_on_extending(
   ours.last.level.equals_by_value(theirs.last.level)
   @summary.continuation_is_unique(short.summary, before.summary, ours.last)
   prove every i, period in short.totals { @totals[i] == period } by {
-    prove @borders[i] == short.borders[i] and @borders[i + 1] == short.borders[i + 1]
-    prove before.totals[i] == short_before.totals[i]
     period.equals_by_amounts(@totals[i])
   }
 }
@@ -132,8 +122,6 @@ internal proof fn Report.extension_is_unique(
     }
   }
 
-  prove @totals == other.totals
-
   @outside.equals_by_amounts(other.outside)
 }
 
@@ -151,7 +139,6 @@ proof fn Report.new_period_is_known(self, short: Report, further: [Moment], posi
   ranges_add_up(@totals, 0, size, at)
   ranges_add_up(@totals, 0, at + 1, @totals.size)
   prove @borders[at + 1] == further[position] and @borders[size] == short.borders[size]
-  prove position == 0 or @borders[at] == further[position - 1]
   prove every i, border in further { @borders[size + 1 + i] == border }
   if is_filled {
     @uncovered_is_zero(at + 1, @totals.size)
@@ -160,7 +147,6 @@ proof fn Report.new_period_is_known(self, short: Report, further: [Moment], posi
     // Either it shares no time with the span, or the old periods have all that's covered.
     accumulated.time_is_within(@totals, size, at, @totals.size)
     accumulated.time_is_within(@totals, at + 1, @totals.size, @totals.size)
-    prove @summary.allows(@totals[at].amounts(), @borders[at], @borders[at + 1])
     @totals[at].amounts().no_time_is_nothing(@summary.rules.baseline.value())
   }
 }

@@ -156,7 +156,6 @@ internal proof fn Report.sequence_is_unique(self, other: Report, head: Report, t
     period.equals_by_amounts(other.totals[i])
   }
 
-  prove @totals == other.totals
   @outside.equals_by_amounts(other.outside)
 }
 
