@@ -80,5 +80,5 @@ Rules 1 to 9 hold for a summary, for a report, and for each of a report's period
 - If the new periods share time with the samples' span, and anything is covered outside the old
   periods, the list is refused with `TooLate`. The exception is when all of the span that's outside
   the old periods lies in a single new one, which then gets those totals. If a stored report was
-  altered so that the period couldn't have them, that's `TooLate` too.
+  altered so that those totals are impossible, that's `TooLate` too.
 - Extending doesn't walk through the periods that are already there.

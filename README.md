@@ -217,7 +217,7 @@ And of reports:
   exactly the report that the same samples would have made with all those borders from the start.
 - An extension is refused exactly when its borders don't increase, or else when it's too late as
   described above, and then changes nothing. `TooLate` holds the last border and the latest sample's
-  time. The proof also allows it if the single new period couldn't hold the sum that it would get.
+  time. The proof also allows it if the sum outside the periods is impossible for that time.
 - In every report, even one that was read from altered text:
   - The borders strictly increase, and the summary keeps the rules under "In every summary".
   - Each period's areas keep to a summary's limits. It covers no negative time, and no more than it
@@ -239,8 +239,7 @@ given, and don't cover running out of memory.
 - Which failure is given for bad borders or a bad range, and the wording of all the messages.
 - That adding a sample stays quick in a report with many periods. That's tried with a year of hours
   and a million samples. Extending is tried 100,000 times over.
-- That the single new period of a late extension can always hold its sum, unless the report was read
-  from altered text.
+- That an extension is refused for an impossible sum only if the report was read from altered text.
 
 The answers are also compared with two models: one adds up thin slices of time, and one works in
 exact fractions, on any levels and times.
