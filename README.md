@@ -139,7 +139,9 @@ unless one of these holds:
 - All of the span that's outside the old periods is in a single new one. That can't be so if there's
   a sample before the first border.
 
-After `TooLate` the report is as it was, and you can still start a new one from the last sample.
+After `TooLate` the report is as it was. To carry on in a new one, give it the last sample at or
+before the old last border, and every sample since, which you must have kept yourself. If you start
+from just the latest, the time from the border to that sample is in neither report's periods.
 
 | On a `Report` | What it does |
 |-|-|
@@ -187,18 +189,21 @@ took about a second.
 - The average of a series of F64s is never outside its lowest and highest levels. That of Ints
   beyond 2^53 can be, since it's rounded to an F64.
 - Joining the summaries of a series' two parts gives exactly the summary of one pass, and the
-  grouping of several joins makes no difference if the parts are kept in order.
-- A join is refused exactly when the settings differ or the spans overlap. A sample is refused
-  exactly when it's not finite or out of order, and then changes nothing. Each failure is the first
-  of those that applies, and holds the right times or spans.
+  grouping of several joins makes no difference if the parts are kept in order. `a.join(b)` equals
+  `b.join(a)`, unless all their samples share one instant. Then `a.join(b)` takes `a` as the
+  earlier.
+- A join is refused exactly when the settings differ, or when each span starts before the other
+  ends. A sample is refused exactly when it's not finite or out of order, and then changes nothing.
+  Each failure is the first of those that applies, and holds the right times or spans.
 - In every summary, even one that was read from altered text:
   - The covered time is the whole span, or is short of it by more than `max_silence`. So it's the
     whole span if there's no `max_silence`. If that's 0s, no time is covered.
   - The levels and the average are finite.
   - The area above the baseline is never negative, or less than it would be if dips were subtracted.
-    Nor is it more than it would be if the whole area came from just the highest and lowest F64s.
-- Every summary comes back unchanged from the record that it's stored as. Any other record is
-  either refused or read just as it stands: none of its fields is dropped or replaced by a default.
+    Its only upper limit is what the largest F64s could give, which is far beyond any real gauge.
+- To be stored, a summary or a report is first turned into a plain record, and it always comes back
+  from that record unchanged. Any other record is either refused or read just as it stands. The
+  step between the record and JSON or bytes is only tested.
 
 And of reports:
 - A report takes and refuses the same samples as a summary, and a refused one changes nothing. Its
@@ -210,21 +215,20 @@ And of reports:
   spans.
 - Two reports of one series have exactly the same totals between any two borders that both have.
 - No period's average is outside the lowest and highest levels of a series of F64s.
-- Joining the reports of a series' two parts gives exactly the report of one pass.
+- Joining the reports of a series' two parts gives exactly the report of one pass. Which is the
+  earlier is decided as for summaries.
 - Borders, a range, a time to read as of and a join are each refused exactly when the table above
   says. A join's failure is the first that applies.
 - Extending keeps a report's periods and its summary, and adds just the given borders. It gives
   exactly the report that the same samples would have made with all those borders from the start.
-- An extension is refused exactly when its borders don't increase, or else when it's too late as
-  described above, and then changes nothing. `TooLate` holds the last border and the latest sample's
-  time. The proof also allows it if the sum outside the periods is impossible for that time.
+- An extension is refused if its borders don't increase, or else if it's too late as described
+  above, and then changes nothing. `TooLate` holds the last border and the latest sample's time.
+  Borders that increase are always accepted until a sample is after the last border.
 - In every report, even one that was read from altered text:
   - The borders strictly increase, and the summary keeps the rules under "In every summary".
   - Each period's areas keep to a summary's limits. It covers no negative time, and no more than it
     shares with the samples' span. Together the periods cover no more than the summary.
   - The totals between two borders that enclose every sample are exactly the summary's.
-- Every report comes back unchanged from the record that it's stored as. Any other record is either
-  refused or read just as it stands.
 
 The laws about several calls are in proved.stet. The proofs take the claims of Stet's std and big as
 given, and don't cover running out of memory.
@@ -239,12 +243,15 @@ given, and don't cover running out of memory.
 - Which failure is given for bad borders or a bad range, and the wording of all the messages.
 - That adding a sample stays quick in a report with many periods. That's tried with a year of hours
   and a million samples. Extending is tried 100,000 times over.
-- That an extension is refused for an impossible sum only if the report was read from altered text.
+- That a late extension is accepted when nothing outside the old periods is covered, or when all of
+  the span outside them is in one new period. A report that was read from altered text may get
+  `TooLate` even then.
 
 The answers are also compared with two models: one adds up thin slices of time, and one works in
 exact fractions, on any levels and times.
 
 ## What's checked at run time
 A stored summary or report is refused as it's read if it breaks a rule under "In every summary" or
-"In every report". That can't catch every altered digit: a level or an area that's wrong but within
-those rules is still read.
+"In every report". Those rules are loose, and there's no checksum, so a wrong level, area, time or
+setting that keeps to them is still read. JSON whose `max_silence_us` is missing or misspelled is
+taken to have no limit on silence.
