@@ -50,3 +50,46 @@ Each is named in README.md or NOTES.md, and was tried. The worst is first.
 
 The other named limits showed as described, and are unlikely to hurt anyone: crossings at levels near
 10^-323, averages of Ints beyond 2^53, and areas beyond an F64's range.
+
+## 2027-01-06, a second review, at 5a49457
+No bug was found. This one looked where the review above didn't, and has the same defaults.
+
+### What was tried
+- Three small calls over the package, built for Python, JavaScript and WebAssembly, on 5,000 random
+  reports with both shapes, times before 1970, and levels and baselines of every size. Python's
+  answers matched exact fractions, and the other two gave the same answers and stored text.
+- Those reports' JSON after jq, Node and Python had rewritten it, with sorted keys, escapes, CR LF
+  and a byte-order mark. Also reports inside a caller's own records, Maps, lists and optionals, and
+  several in one run of bytes. All read back equal.
+- Every series of up to two samples at each of nine hours, with both shapes, four settings for
+  silence and 15 extensions: 2.4 million cases. `TooLate` came exactly when the README says, and
+  extending one border at a time agreed with extending once. The README's way to start next month,
+  and its corrected advice after `TooLate`, both gave exactly the periods of one long report.
+- 400,000 samples with many ties, reported by 64 tasks at once, and joined in a random grouping with
+  either as the receiver. That equaled one pass.
+- One slope across a million periods, built from known answers. All were right, in under 3 s.
+- The message of each of a report's refusals, which named the right times, and `stet release` on a
+  clone, which passed.
+
+### Known gaps, for the owner to decide
+The four above still stand. These break no stated rule. The worst is first.
+
+5. **Should one wrong timestamp be able to stop a report?** Borders 09:00, 10:00 and 11:00. Add 4 at
+   09:00, and 4 at 09:00 a year later by mistake. Both hours are now fully covered with average 4,
+   and the real 20 at 09:30 is refused with `OutOfOrder`. No sample can be taken back.
+6. **Should reading refuse a period that contradicts its own summary?** This adds to gap 2, but
+   needs no checksum. Periods are only made to add up if the borders enclose every sample, which
+   isn't so of a report started from last month's. Store borders 09:00 and 10:00, with 4 at 08:30 and
+   at 10:00. Each of these changes to the period is read:
+   - `covered_us` from 3600000000 to 1600000000. It averages 9, and has uncovered time though
+     there's no limit on silence.
+   - Both areas from 28800000000 to 98800000000. It has 13.7 level-hours above the baseline, though
+     the whole summary has 6.
+7. **Should a running total be cheap?** `totals_between` takes time for each period that it spans,
+   which the README doesn't say. Extending hourly for five years took 0.2 s if it read the last day's
+   totals each hour, and 43 s if it read those since the first border. That's only 1 ms a call on
+   average, so it would be felt in a replay of history, and not by a live gauge.
+
+One more is unlikely to hurt anyone. Times are stored as JSON numbers, which JavaScript rounds after
+the year 2255. Passed through Node, a border at the last microsecond of 9999 moved by 1 µs, and a
+report whose `max_silence` was the largest Duration was refused.
