@@ -2,7 +2,7 @@ import bytes
 import codec
 import gauge { Report, SavedReport, Settings, Shape }
 import json
-import ./helpers { earliest, latest, morning, report_of, time }
+import ./helpers { averages, covered_times, earliest, latest, morning, report_of, time }
 
 const strict = Settings { max_silence: 30m }
 
@@ -161,4 +161,33 @@ test "periods that enclose every sample must add up to the summary" {
   )
 
   expect json.try_decode<Report>(stored.replace(good, bad)) is none
+}
+
+// An earlier version wrote this, for borders at 09:00 and 10:00, and 4 at 08:30 and at 10:00.
+const started_early = `{"summary":{"shape":"held","baseline":0,`
+  + `"first":{"at_us":30600000000,"level":"4"},"last":{"at_us":36000000000,"level":"4"},`
+  + `"covered_us":5400000000,"doubled_area":"43200000000","doubled_area_above":"43200000000"},`
+  + `"borders_us":[32400000000,36000000000],"periods":[`
+  + `{"covered_us":3600000000,"doubled_area":"28800000000","doubled_area_above":"28800000000"}]}`
+
+test "a period that contradicts its summary is refused, though a sample is outside the borders" {
+  periods = json.decode<Report>(started_early).periods()
+  expect covered_times(periods) == [60m] and averages(periods) == [4.0]
+
+  (good, bad) = each(
+    (`"covered_us":3600000000`, `"covered_us":1600000000`),
+    (`"28800000000"`, `"98800000000"`),
+    (`"doubled_area":"28800000000"`, `"doubled_area":"8800000000"`),
+    (`"doubled_area_above":"28800000000"`, `"doubled_area_above":"38800000000"`),
+  )
+
+  expect json.try_decode<Report>(started_early.replace(good, bad)) is none
+}
+
+test "a period may have more area than its summary, if a level outside it is negative" {
+  dipping = [(time(8, 30), -10.0), (time(9), 4.0), (time(10), 4.0)]
+  report = report_of(dipping, borders: morning[..2])
+  expect report.periods()[0].totals.area(1h) == 4.0 and report.summary.totals.area(1h) == -1.0
+  expect json.decode<Report>(json.encode(report)) == report
+  expect bytes.try_decode<Report>(bytes.encode(report)) == report
 }
