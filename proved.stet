@@ -213,6 +213,20 @@ pub proof fn enclosing_borders_give_the_summary(report: Report, start: Moment, e
   report.totals_between(start, end).equals_by_amounts(report.summary.totals)
 }
 
+// No run of periods has more above the baseline than the whole summary, even in a stored report
+// that someone has altered.
+pub proof fn periods_never_exceed_the_summary(report: Report, start: Moment, end: Moment) {
+  spec part = report.totals_between(start, end)
+  spec whole = report.summary.totals
+
+  require report.borders.has(start), report.borders.has(end), start < end
+
+  claim part.covered <= whole.covered
+  claim part.doubled_area_above.value() <= whole.doubled_area_above.value()
+
+  report.range_is_within_summary(start, end)
+}
+
 // If one pass accepts a series, then joining the reports of its two parts gives that same report.
 pub fn reports_join_as_one_pass(
   settings: Settings,

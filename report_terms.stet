@@ -7,12 +7,11 @@ spec fn are_borders(borders: [Moment]) -> Bool {
   }
 }
 
-// Whether the periods between these borders could have these totals.
+// Whether the periods between these borders could have these totals, and the time outside them
+// could have the rest.
 spec fn Summary.is_cut_into(self, totals: [Totals], borders: [Moment]) -> Bool {
-  sum = amounts_in(totals, 0, totals.size)
   totals.size == borders.size - 1
-    and sum.time <= @totals.covered.micros()
-    and (sum == @totals.amounts() or not @is_enclosed(borders[0], borders[totals.size]))
+    and @allows_outside(@amounts_beyond(totals), borders[0], borders[totals.size])
     and every i, period in totals { @allows(period.amounts(), borders[i], borders[i + 1]) }
 }
 
@@ -26,6 +25,15 @@ spec fn Summary.allows(self, amounts: Amounts, start: Moment, end: Moment) -> Bo
   amounts.is_possible(@rules.baseline.value())
     and amounts.time
       <= if @ends is some(ends) { overlap(start, end, ends.first.at, ends.last.at) } else { 0 }
+}
+
+// The same, for all the time before start and after end.
+spec fn Summary.allows_outside(self, amounts: Amounts, start: Moment, end: Moment) -> Bool {
+  amounts.is_possible(@rules.baseline.value()) and amounts.time <= if @ends is some(ends) {
+    (ends.last.at - ends.first.at).micros() - overlap(start, end, ends.first.at, ends.last.at)
+  } else {
+    0
+  }
 }
 
 spec fn overlap(start: Moment, end: Moment, from: Moment, to: Moment) -> Int {

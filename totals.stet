@@ -184,6 +184,17 @@ internal proof fn time_is_within(parts: [Totals], first: Int, last: Int, size: I
   }
 }
 
+internal proof fn above_is_within(parts: [Totals], first: Int, last: Int, size: Int) {
+  require 0 <= first <= last <= size <= parts.size
+  require every part in parts { part.amounts().above >= 0 }
+
+  claim 0 <= amounts_in(parts, first, last).above <= amounts_in(parts, 0, size).above
+
+  if size > 0 {
+    above_is_within(parts, min(first, size - 1), min(last, size - 1), size - 1)
+  }
+}
+
 internal spec fn Totals.amounts(self) -> Amounts {
   Amounts {
     time: @covered.micros(),

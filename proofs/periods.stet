@@ -160,12 +160,14 @@ proof fn Report.join_adds_up(self, totals: [Totals], tail: Report, last: Int) {
   if last > 0 { @join_adds_up(totals, tail, last - 1) }
 }
 
-proof fn Report.range_is_within_summary(self, start: Moment, end: Moment) {
+internal proof fn Report.range_is_within_summary(self, start: Moment, end: Moment) {
   require @is_range(start, end)
 
   claim 0 <= @amounts_between(start, end).time <= @summary.totals.covered.micros()
+  claim @amounts_between(start, end).above <= @summary.totals.amounts().above
 
   first = @borders.find(start) else 0
   last = @borders.find(end) else 0
   accumulated.time_is_within(@totals, first, last, @totals.size)
+  accumulated.above_is_within(@totals, first, last, @totals.size)
 }

@@ -191,3 +191,38 @@ test "a period may have more area than its summary, if a level outside it is neg
   expect json.decode<Report>(json.encode(report)) == report
   expect bytes.try_decode<Report>(bytes.encode(report)) == report
 }
+
+// Whether levels could give these doubled areas in this time, with a baseline of 0.
+fn is_possible(covered: Int, area: Int, above: Int) -> Bool {
+  if covered == 0 { area == 0 and above == 0 } else { covered > 0 and above >= max(area, 0) }
+}
+
+test "a period is read exactly if it's possible, and leaves what's possible for the time outside" {
+  // The period is from 2 µs to 4 µs, and the samples are on every side of it.
+  first = each(0..=5)
+  last = each(first..=6)
+  times = [first, min(first + 1, last), last]
+  settings = Settings { max_silence: each<gauge.Silence?>(none, 1us) }
+  borders = [time(0) + 2us, time(0) + 4us]
+  var saved = report_of(times.map(at => (time(0) + at * 1us, 0.5)), settings, borders).stand_in()
+
+  // At that level, both of the summary's doubled areas equal its covered time.
+  whole = saved.summary.covered_us
+  inside = [2, 3].count(at => first <= at < last)
+  for covered in -1..=3 {
+    for area in -1..=whole + 1 {
+      for above in -1..=whole + 1 {
+        saved.periods[0] = gauge.SavedTotals {
+          covered_us: covered,
+          doubled_area: "{area}",
+          doubled_area_above: "{above}",
+        }
+
+        fits_inside = is_possible(covered, area, above) and covered <= inside
+        fits_outside = is_possible(whole - covered, whole - area, whole - above)
+          and whole - covered <= last - first - inside
+        expect is_read(saved) == (fits_inside and fits_outside)
+      }
+    }
+  }
+}
