@@ -25,6 +25,8 @@ Rules 1 to 9 hold for a summary, for a report, and for each of a report's period
     plain summary's.
 11. Extending changes neither the periods that a report already has nor its plain summary.
 12. An extension that's refused changes nothing, and says why.
+13. In every report, even one read from altered text, the periods together never have more area
+    above the baseline than the summary.
 
 ## Other rules that a user would notice
 - Summaries needn't touch to be joined. The stretch between them is treated as one pass would treat
@@ -66,8 +68,10 @@ Rules 1 to 9 hold for a summary, for a report, and for each of a report's period
 - A stored report is refused for bad borders, for a summary that would be refused alone, or unless
   it has one set of totals for each period. It's refused if a period covers negative time, or more
   than it shares with the samples' span, or if the periods together cover more than the summary. A
-  period's areas are held to the same limits as a stored summary's. If the borders enclose every
-  sample, the periods must add up to exactly the summary's totals.
+  period's areas are held to the same limits as a stored summary's.
+- What a stored report's summary has beyond its periods must be possible for the time outside the
+  borders. It covers no more than the samples' span has there, and its areas keep to a period's
+  limits. So if the borders enclose every sample, the periods add up to exactly the summary.
 - A report's size grows with its periods, and not with its samples. Adding a sample doesn't walk
   through periods that its gap doesn't touch.
 
@@ -79,6 +83,5 @@ Rules 1 to 9 hold for a summary, for a report, and for each of a report's period
   made with all the borders from the start, and it's stored in the same form.
 - If the new periods share time with the samples' span, and anything is covered outside the old
   periods, the list is refused with `TooLate`. The exception is when all of the span that's outside
-  the old periods lies in a single new one, which then gets those totals. If a stored report was
-  altered so that those totals are impossible, that's `TooLate` too.
+  the old periods lies in a single new one, which then gets those totals.
 - Extending doesn't walk through the periods that are already there.

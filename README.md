@@ -227,7 +227,10 @@ And of reports:
 - In every report, even one that was read from altered text:
   - The borders strictly increase, and the summary keeps the rules under "In every summary".
   - Each period's areas keep to a summary's limits. It covers no negative time, and no more than it
-    shares with the samples' span. Together the periods cover no more than the summary.
+    shares with the samples' span.
+  - What the summary has beyond the periods keeps to those limits too, for the time outside the
+    borders. So together the periods never have more covered time than the summary, or more area
+    above the baseline. They can have more plain area, if a level outside them is negative.
   - The totals between two borders that enclose every sample are exactly the summary's.
 
 The laws about several calls are in proved.stet. The proofs take the claims of Stet's std and big as
@@ -244,8 +247,7 @@ given, and don't cover running out of memory.
 - That adding a sample stays quick in a report with many periods. That's tried with a year of hours
   and a million samples. Extending is tried 100,000 times over.
 - That a late extension is accepted when nothing outside the old periods is covered, or when all of
-  the span outside them is in one new period. A report that was read from altered text may get
-  `TooLate` even then.
+  the span outside them is in one new period.
 
 The answers are also compared with two models: one adds up thin slices of time, and one works in
 exact fractions, on any levels and times.

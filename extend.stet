@@ -62,10 +62,5 @@ fn Report.place_for_outside(self, span: Span, further: [Moment]) -> Int? {
   if span.start < @borders[0] { return none }
   position = try further.find_where(border => span.end <= border)
   if position > 0 and span.start < further[position - 1] { return none }
-
-  // Only a stored report that was altered can have a sum that the period couldn't hold.
-  if @outside.covered > @summary.time_within(@borders[@totals.size], span.end) { return none }
-  Totals { covered, doubled_area, doubled_area_above } = @outside
-  _ = try Totals.checked(covered, doubled_area, doubled_area_above, @summary.rules.baseline)
   position
 }

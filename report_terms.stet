@@ -29,11 +29,13 @@ spec fn Summary.allows(self, amounts: Amounts, start: Moment, end: Moment) -> Bo
 
 // The same, for all the time before start and after end.
 spec fn Summary.allows_outside(self, amounts: Amounts, start: Moment, end: Moment) -> Bool {
-  amounts.is_possible(@rules.baseline.value()) and amounts.time <= if @ends is some(ends) {
-    (ends.last.at - ends.first.at).micros() - overlap(start, end, ends.first.at, ends.last.at)
-  } else {
-    0
-  }
+  amounts.is_possible(@rules.baseline.value())
+    and amounts.time
+      <= if @ends is some(ends) {
+        (ends.last.at - ends.first.at).micros() - overlap(start, end, ends.first.at, ends.last.at)
+      } else {
+        0
+      }
 }
 
 spec fn overlap(start: Moment, end: Moment, from: Moment, to: Moment) -> Int {
@@ -154,15 +156,13 @@ spec fn Report.leaves_empty(self, further: [Moment]) -> Bool {
   @outside.is_zero() or overlap(@borders[@totals.size], end, ends.first.at, ends.last.at) == 0
 }
 
-// Whether the period up to one further border has all of the span that's outside the old periods,
-// and could have its totals.
+// Whether the period up to one further border has all of the span that's outside the old periods.
 spec fn Report.holds_outside(self, further: [Moment], position: Int) -> Bool {
   ends = @summary.ends else return false
   0 <= position < further.size
     and @borders[0] <= ends.first.at
     and (position == 0 or further[position - 1] <= ends.first.at)
     and ends.last.at <= further[position]
-    and @summary.allows(@outside.amounts(), @borders[@totals.size], ends.last.at)
 }
 
 // Whether this has the summary and the periods of `before`, and then these further borders.

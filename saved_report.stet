@@ -90,7 +90,8 @@ fn read_periods(saved: [SavedTotals], baseline: Integer) -> List<Totals>? {
   totals
 }
 
-// Whether the periods between these borders could have these totals.
+// Whether the periods between these borders could have these totals, and the time outside them
+// could have the rest.
 fn Summary.can_be_cut_into(self, totals: [Totals], borders: [Moment]) -> Bool {
   proved require every period in totals { period.amounts().is_possible(@rules.baseline.value()) }
 
@@ -109,21 +110,16 @@ fn Summary.can_be_cut_into(self, totals: [Totals], borders: [Moment]) -> Bool {
     sum = sum.plus(period)
   }
 
-  // Cutting loses nothing and invents nothing.
-  proof sum.equals_by_amounts(@totals)
-  sum == @totals or not @lies_within(borders[0], borders[totals.size])
+  // Cutting loses nothing and invents nothing, so the rest belongs to the time outside the borders.
+  length = if @span() is some(span) { span.end - span.start } else { 0s }
+  time_outside = length - @time_within(borders[0], borders[totals.size])
+  @totals.minus(sum).fits_in(time_outside, @rules.baseline)
 }
 
 // Returns how much of the time from start to end is within the samples' span.
 fn Summary.time_within(self, start: Moment, end: Moment) -> Duration {
   span = @span() else return 0s
   max(min(end, span.end) - max(start, span.start), 0s)
-}
-
-// Whether no sample is before start or after end.
-fn Summary.lies_within(self, start: Moment, end: Moment) -> Bool {
-  span = @span() else return true
-  start <= span.start and span.end <= end
 }
 
 fn SavedTotals.of(totals: Totals) -> SavedTotals {

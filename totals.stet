@@ -87,6 +87,17 @@ internal fn Totals.checked(
   Totals { covered, doubled_area, doubled_area_above }
 }
 
+// Whether finite levels could give these totals, in no more than this much time.
+internal fn Totals.fits_in(self, time: Duration, baseline: Integer) -> Bool {
+  proved require fixed.is_in_range(baseline.value())
+
+  claim result == (@covered <= time and @amounts().is_possible(baseline.value()))
+
+  proof @possible_is_in_range(baseline.value())
+  @covered <= time
+    and Totals.checked(@covered, @doubled_area, @doubled_area_above, baseline) is not none
+}
+
 internal fn Totals.of_segment(segment: Segment, baseline: Integer) -> Totals {
   Totals {
     covered: segment.length,

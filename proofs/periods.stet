@@ -37,7 +37,12 @@ proof fn Summary.stays_cut(self, totals: [Totals], before: Report, sample: Sampl
   before.growth_adds_up(totals, sample, 0, totals.size)
   if before.summary.ends is some(ends) {
     @rules.gain_is_all(before.summary.totals, @totals, ends.last, sample)
-    @rules.share_is_within_all(ends.last, sample, borders[0], borders[totals.size])
+    before.summary.rest_is_possible(
+      sample,
+      before.outside.amounts(),
+      borders[0],
+      borders[totals.size],
+    )
   }
 
   prove every i, period in totals { @allows(period.amounts(), borders[i], borders[i + 1]) } by {
@@ -63,8 +68,9 @@ proof fn Summary.join_is_cut(self, totals: [Totals], head: Report, tail: Report)
     }
 
   head.join_adds_up(totals, tail, totals.size)
-  if head.summary.ends is some(ends) and next is some(sample) {
-    @rules.share_is_within_all(ends.last, sample, borders[0], borders[totals.size])
+  head.outside.amounts().sum_is_possible(tail.outside.amounts(), @rules.baseline.value())
+  if next is some(sample) {
+    head.summary.rest_is_possible(sample, apart, borders[0], borders[totals.size])
   }
 
   prove every i, period in totals { @allows(period.amounts(), borders[i], borders[i + 1]) } by {
@@ -112,13 +118,24 @@ proof fn Rules.gain_is_all(self, before: Totals, after: Totals, from: Sample, to
   line.whole_is_exact(gain.above, @baseline.value())
 }
 
-proof fn Rules.share_is_within_all(self, from: Sample, to: Sample, start: Moment, end: Moment) {
-  spec share = @share_of(from, to, start, end)
+// What the next gap has outside two times is made of two of its shares, so it keeps their limits.
+proof fn Summary.rest_is_possible(self, next: Sample, before: Amounts, start: Moment, end: Moment) {
+  require start <= end, before.is_possible(@rules.baseline.value())
+  require not @ends_after(next.at), fixed.is_in_range(next.level.value())
 
-  require from.at <= to.at, start <= end
+  claim if @ends is some(ends) {
+    rest = @rules.all_of(ends.last, next).minus(@next_share(next, start, end))
+    before.plus(rest).is_possible(@rules.baseline.value())
+      and rest.time
+        <= (next.at - ends.last.at).micros() - overlap(start, end, ends.last.at, next.at)
+  }
 
-  claim share.time <= @all_of(from, to).time
-  claim if start <= from.at and to.at <= end { share == @all_of(from, to) }
+  ends = @ends else return
+  (from, to) = (min(ends.last.at, start), max(next.at, end))
+  (early, late) = (@next_share(next, from, start), @next_share(next, end, to))
+  prove early.plus(@next_share(next, start, end)).plus(late) == @rules.all_of(ends.last, next)
+  @share_is_possible(next, before, from, start)
+  @share_is_possible(next, before.plus(early), end, to)
 }
 
 // A gap is what's before two times, what's between them and what's after them.

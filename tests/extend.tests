@@ -162,7 +162,7 @@ test "it isn't too late where the new periods' totals are known, even after a jo
   expect report == report_of(samples, settings)
 }
 
-test "an altered report can't be extended into one that wouldn't be read" {
+test "an altered report isn't read if extending it would give a period impossible totals" {
   var saved = report_of([(time(9), 0.0), (time(10, 5), 0.0)], borders: first_hour).stand_in()
   if each(true, false) {
     saved.periods[0].covered_us -= 1
@@ -170,10 +170,7 @@ test "an altered report can't be extended into one that wouldn't be read" {
     saved.periods[0].doubled_area_above = "1"
   }
 
-  before = json.decode<Report>(json.encode(saved))
-  var report = copy before
-  expect report.extend([time(11)]) fails TooLate(_)
-  expect report == before
+  expect json.try_decode<Report>(json.encode(saved)) is none
 }
 
 test "an extension that's too late says why" {

@@ -127,10 +127,15 @@ fn is_read_covering(times: [Duration]) -> Bool {
 
 test "a period can't cover negative time, or more than it shares with the span" {
   expect is_read_covering([20m, 60m, 0m]) and is_read_covering([0m, 0m, 60m])
-  expect not is_read_covering([-1us, 0m, 0m])
-  expect not is_read_covering([20m + 1us, 0m, 0m])
+  expect not is_read_covering([-1us, 40m, 30m])
+  expect not is_read_covering([20m + 1us, 40m, 0m])
   expect not is_read_covering([0m, 60m + 1us, 0m])
   expect not is_read_covering([0m, 0m, 60m + 1us])
+}
+
+test "the periods can't leave more covered time than the span has outside them" {
+  expect is_read_covering([0m, 40m, 20m])
+  expect not is_read_covering([0m, 40m, 20m - 1us])
 }
 
 test "the periods can't together cover more than the summary" {
@@ -139,7 +144,9 @@ test "the periods can't together cover more than the summary" {
 }
 
 test "a period's areas are held to the limits of a summary's" {
+  // This summary leaves the time outside the borders room for any small areas in the periods.
   var saved = overrunning()
+  saved.summary.doubled_area_above = "9"
   saved.periods[1].doubled_area = "-2"
   expect is_read(saved)
   match each(0..5) {
