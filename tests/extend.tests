@@ -162,6 +162,58 @@ test "it isn't too late where the new periods' totals are known, even after a jo
   expect report == report_of(samples, settings)
 }
 
+const straddling: List<(Moment, F64)> = [
+  (time(8, 30), 4.0),
+  (time(9, 45), 20.0),
+  (time(10, 30), 0.0),
+]
+
+// Takes a report of those samples for the first hour.
+fn expect_to_go_on(begun: Report) {
+  var report = copy begun
+  report.extend([time(11)])
+  expect covered_times(report.periods()) == [60m, 30m] and averages(report.periods()) == [8.0, 20.0]
+
+  report.add(time(11), 0.0)
+  expect covered_times(report.periods()) == [60m, 60m] and averages(report.periods()) == [8.0, 10.0]
+  expect report == report_of(straddling + [(time(11), 0.0)], borders: morning[..3])
+}
+
+test "a sample before the first border doesn't stop an extension, even after storing or joining" {
+  report = report_of(straddling, borders: first_hour)
+  early = report_of(straddling[..2], borders: first_hour)
+  late = report_of(straddling[2..], borders: first_hour)
+  expect_to_go_on(each(report, early.join(late), late.join(early)))
+  expect_to_go_on(stored_each_way(report))
+}
+
+test "a slope from before the first border is cut for a late extension" {
+  samples = [(time(8), 0.0), (time(10, 30), 25.0), (time(11), 5.0)]
+  var report = report_of(samples, Settings { shape: :sloping, baseline: 15.0 }, first_hour)
+  report.extend([time(11), time(12)])
+  expect covered_times(report.periods()) == [60m, 60m, 0m]
+  expect averages(report.periods()) == [15.0, 18.75, none]
+  expect report.periods().map(period => period.totals.area_above(1h)) == [1.25, 5.0, 0.0]
+}
+
+test "after it's too late, a report can go on with a border at its latest sample" {
+  before = report_of([(time(8, 30), 3.0), (time(11, 5), 3.0)], borders: first_hour)
+  var report = copy before
+  expect report.extend([time(11), time(12)]) fails TooLate(_)
+  expect report == before
+
+  report.extend([time(11, 5), time(12)])
+  expect covered_times(report.periods()) == [60m, 65m, 0m]
+}
+
+test "it isn't too late if all that's covered outside the borders is before them" {
+  samples = [(time(8, 50), 6.0), (time(9, 10), 8.0), (time(11, 30), 2.0)]
+  var report = report_of(samples, Settings { max_silence: 30m }, first_hour)
+  report.extend([time(11), time(12)])
+  expect covered_times(report.periods()) == [10m, 0m, 0m]
+  expect averages(report.periods()) == [6.0, none, none]
+}
+
 test "an altered report isn't read if extending it would give a period impossible totals" {
   var saved = report_of([(time(9), 0.0), (time(10, 5), 0.0)], borders: first_hour).stand_in()
   if each(true, false) {
