@@ -308,7 +308,8 @@ pub fn every_period_is_between_the_levels(
 }
 
 // Extending loses nothing and invents nothing: it gives the report that had every border from the
-// start. Good borders are only ever refused once a sample has passed the last one.
+// start. Good borders are refused exactly if some time after the last border is covered, and one of
+// them is strictly inside the samples' span. So one at or after the latest sample never is.
 pub fn extending_matches_having_every_border(
   settings: Settings,
   borders: List<Moment>,
@@ -319,6 +320,7 @@ pub fn extending_matches_having_every_border(
 
   var short = Report.new(settings, borders) catch _ { return true }
   var long = Report.new(settings, borders + further) catch _ { return true }
+  var has_overrun = false
   proof long.empty_one_extends(short, further)
   for reading in readings {
     // The periods that both have get the same share of each gap.
@@ -326,16 +328,22 @@ pub fn extending_matches_having_every_border(
 
     spec before = long
     spec short_before = short
+    if short.summary.span() is some(span) and reading.at > borders[borders.size - 1] {
+      gap = reading.at - span.end
+      if 0s < gap <= (settings.max_silence else gap) { has_overrun = true }
+    }
+
     record_in(edit long, reading) catch _ { return true }
     record_in(edit short, reading)
     proof long.goes_on_extending(short, before, short_before, further, reading.at, reading.units())
   }
 
-  var extended = copy short
-  extended.extend(further) catch _ {
-    return short.summary.span() is some(span) and span.end > borders[borders.size - 1]
-  }
+  is_too_late = has_overrun
+    and short.summary.span() is some(span)
+    and further.any(border => span.start < border < span.end)
 
+  var extended = copy short
+  extended.extend(further) catch _ { return is_too_late }
   proof extended.extension_is_unique(long, short, further)
-  extended == long
+  extended == long and not is_too_late
 }
