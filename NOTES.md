@@ -1,12 +1,7 @@
 # Notes
 
 ## Open questions about the spec
-- **May an extension be refused because samples have already passed the last border?** The ticket
-  refuses only borders that don't increase. But a report keeps no samples, and its stored form gives
-  only one sum for all the time outside its periods. Where that sum can't be shared out, any totals
-  for the new periods would be a guess, against rule 10. So rule 10 is kept, and those extensions
-  fail with `TooLate` (see "Extending a report"). The alternative is to keep and store the samples
-  past the last border, which changes the stored form and lets a report grow with its samples.
+None.
 
 ## Rules that must always hold
 Rules 1 to 9 hold for a summary, for a report, and for each of a report's periods.
@@ -27,6 +22,10 @@ Rules 1 to 9 hold for a summary, for a report, and for each of a report's period
 12. An extension that's refused changes nothing, and says why.
 13. In every report, even one read from altered text, the periods together never have more area
     above the baseline than the summary.
+14. An extended report has exactly the totals that it would have had with all its borders from the
+    start.
+15. An extension whose first border is at or after the latest sample is never too late, except for
+    the earlier stored reports under "Extending a report".
 
 ## Other rules that a user would notice
 - Summaries needn't touch to be joined. The stretch between them is treated as one pass would treat
@@ -72,6 +71,10 @@ Rules 1 to 9 hold for a summary, for a report, and for each of a report's period
 - What a stored report's summary has beyond its periods must be possible for the time outside the
   borders. It covers no more than the samples' span has there, and its areas keep to a period's
   limits. So if the borders enclose every sample, the periods add up to exactly the summary.
+- A report with samples both before its first border and after its last is stored with its overrun,
+  which is the totals after the last border. An overrun must be possible for the time after the
+  borders, and leave what's possible for the time before them. A record that lacks one is read as an
+  earlier version's.
 - A report's size grows with its periods, and not with its samples. Adding a sample doesn't walk
   through periods that its gap doesn't touch.
 
@@ -81,7 +84,10 @@ Rules 1 to 9 hold for a summary, for a report, and for each of a report's period
 - An empty list is always accepted, and changes nothing.
 - Extending isn't a sample, and doesn't end a silence. The result is the report that would have been
   made with all the borders from the start, and it's stored in the same form.
-- If the new periods share time with the samples' span, and anything is covered outside the old
-  periods, the list is refused with `TooLate`. The exception is when all of the span that's outside
-  the old periods lies in a single new one, which then gets those totals.
+- The list is refused with `TooLate` exactly if some time after the last border is covered, and one
+  of its borders is strictly between the first sample and the latest.
+- The exception is a report that was stored without its overrun, though it had samples on both sides
+  of its borders and something covered outside them. It refuses every further border with `TooLate`,
+  even after more samples or being stored again, and so does any join with it. It isn't equal to a
+  report that's made afresh from the same samples.
 - Extending doesn't walk through the periods that are already there.

@@ -131,17 +131,22 @@ Extend when the borders become known as you go, or when you'll want totals acros
 periods. Start a new report when the old one is finished and can be put away, since a report keeps
 all its periods, and storing, joining or listing it goes through every one.
 
-**Extend before you add a sample that's after the last border.** For all the time outside its
-periods a report has just one sum, which it can't split. So a later extension fails with `TooLate`,
-unless one of these holds:
-- Nothing outside the old periods is covered, as after too long a silence.
-- The new periods share no time with the samples' span.
-- All of the span that's outside the old periods is in a single new one. That can't be so if there's
-  a sample before the first border.
+**Extend before you add a sample that's after the last border.** For all the time after that border
+a report has just one sum, which it can't split. So an extension fails with `TooLate` exactly when
+both of these hold:
+- Some time after the report's last border is covered.
+- One of the new borders is strictly between the first sample and the latest.
 
-After `TooLate` the report is as it was. To carry on in a new one, give it the last sample at or
-before the old last border, and every sample since, which you must have kept yourself. If you start
-from just the latest, the time from the border to that sample is in neither report's periods.
+After `TooLate` the report is as it was. **Go on with a border at or after the latest sample,**
+whose time is the failure's `latest`. That makes one longer period, and loses nothing. If you need
+the borders that were refused, start a new report. Give it the last sample at or before the old last
+border, and every sample since, which you must have kept yourself. If you start from just the
+latest, the time from the border to that sample is in neither report's periods.
+
+Reports that earlier versions stored are still read, with the same answers, but they lack that sum.
+It can't be worked out if one had samples both before its first border and after its last when it
+was stored, and anything outside its borders was covered. Such a report refuses every further border
+with `TooLate`, even once it's stored again, and so does any join with it. Start a new one as above.
 
 | On a `Report` | What it does |
 |-|-|
@@ -154,7 +159,9 @@ from just the latest, the time from the border to that sample is in neither repo
 | `join(other)` | Joins as summaries do. Fails with `:different_settings`, `:different_borders` or `:overlap`, in that order. |
 | `borders`, `summary` | Its borders, and the plain summary of all its samples. |
 
-A report is stored as a summary is, with `json.encode` or `bytes.encode`.
+A report is stored as a summary is, with `json.encode` or `bytes.encode`. If it has samples on both
+sides of its borders, it's stored with one more field, `overrun`, which is the sum after its last
+border. Earlier versions skip that field in JSON, but can't read any report's bytes from this one.
 
 ## Accuracy and cost
 Totals are kept as big integers, so they can't drift or overflow, and joins are exact for every
@@ -221,9 +228,10 @@ And of reports:
   says. A join's failure is the first that applies.
 - Extending keeps a report's periods and its summary, and adds just the given borders. It gives
   exactly the report that the same samples would have made with all those borders from the start.
-- An extension is refused if its borders don't increase, or else if it's too late as described
-  above, and then changes nothing. `TooLate` holds the last border and the latest sample's time.
-  Borders that increase are always accepted until a sample is after the last border.
+- An extension is refused exactly if its borders don't increase, or else if it's too late as
+  described above, and then changes nothing. `TooLate` holds the last border and the latest sample's
+  time. So borders that increase from the latest sample or later are never too late, except in those
+  earlier stored reports and their joins.
 - In every report, even one that was read from altered text:
   - The borders strictly increase, and the summary keeps the rules under "In every summary".
   - Each period's areas keep to a summary's limits. It covers no negative time, and no more than it
@@ -231,6 +239,9 @@ And of reports:
   - What the summary has beyond the periods keeps to those limits too, for the time outside the
     borders. So together the periods never have more covered time than the summary, or more area
     above the baseline. They can have more plain area, if a level outside them is negative.
+  - The sum after the last border keeps to those limits, and so does what it leaves for the time
+    before the first. It's only unknown if there are samples on both sides of the borders, and
+    something outside them is covered.
   - The totals between two borders that enclose every sample are exactly the summary's.
 
 The laws about several calls are in proved.stet. The proofs take the claims of Stet's std and big as
@@ -246,8 +257,6 @@ given, and don't cover running out of memory.
 - Which failure is given for bad borders or a bad range, and the wording of all the messages.
 - That adding a sample stays quick in a report with many periods. That's tried with a year of hours
   and a million samples. Extending is tried 100,000 times over.
-- That a late extension is accepted when nothing outside the old periods is covered, or when all of
-  the span outside them is in one new period.
 
 The answers are also compared with two models: one adds up thin slices of time, and one works in
 exact fractions, on any levels and times.
@@ -256,4 +265,5 @@ exact fractions, on any levels and times.
 A stored summary or report is refused as it's read if it breaks a rule under "In every summary" or
 "In every report". Those rules are loose, and there's no checksum, so a wrong level, area, time or
 setting that keeps to them is still read. JSON whose `max_silence_us` is missing or misspelled is
-taken to have no limit on silence.
+taken to have no limit on silence. A report's JSON that has lost its `overrun` is read as an earlier
+version's.

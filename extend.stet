@@ -12,13 +12,14 @@ TooLate is Shown {
 }
 
 // Adds a period at the end for each of these borders, as if the report had had them from the start.
-// It's never too late for that until a sample is after the last border.
+// It's too late for that if some time after the last border is covered, and one of these is
+// strictly between the first sample and the latest. It also is if the report's overrun is unknown.
 pub fn Report.extend(edit self, borders: [Moment]) fails BordersError | TooLate {
   spec before = old self
 
   claim terminates
   claim (fails BordersError(_)) == not before.can_be_followed_by(borders)
-  claim if before.can_be_followed_by(borders) { succeeds == before.can_fill(borders) }
+  claim if before.can_be_followed_by(borders) { fails == before.is_too_late_for(borders) }
   claim if fails TooLate(refusal) {
     @borders.last() == refusal.last_border
       and @summary.span() is some(span)
@@ -28,39 +29,26 @@ pub fn Report.extend(edit self, borders: [Moment]) fails BordersError | TooLate 
 
   claim if fails { self == before } else { @extends(before, borders) }
 
-  end = borders.last() else return
+  if borders.is_empty() { return }
   last_border = @borders[@totals.size]
   check_borders([last_border] + borders)
 
   var added = List.filled(borders.size, Totals.zero())
   spec var filled: Int? = none
-  proof @outside.equals_by_amounts(Totals.zero())
-  if @summary.span() is some(span)
-      and @summary.time_within(last_border, end) > 0s
-      and @outside != Totals.zero() {
-    position = @place_for_outside(span, borders) else fail TooLate { last_border, latest: span.end }
-    swap(edit added[position], edit @outside)
-    spec filled = position
+  if @summary.span() is some(span) {
+    too_late = TooLate { last_border, latest: span.end }
+    edit overrun = @overrun else fail too_late
+    if overrun.covered > 0s {
+      // The overrun is a single sum, which can't be split.
+      if borders.any(border => span.start < border < span.end) { fail too_late }
+      if borders.find_where(border => span.end <= border) is some(position) {
+        swap(edit added[position], edit overrun)
+        spec filled = position
+      }
+    }
   }
 
   @borders.extend(borders)
   @totals.append(added)
-  proof before.extension_is_cut(@totals, borders, filled)
-}
-
-// What's outside the periods is a single sum, which can't be split. Returns the position of the
-// further border whose period is known to hold all of it, if there is one.
-fn Report.place_for_outside(self, span: Span, further: [Moment]) -> Int? {
-  proved require @summary.span() == span, span.start < span.end, @can_be_followed_by(further)
-
-  claim if result is some(found) {
-    @holds_outside(further, found)
-  } else {
-    every i in 0..further.size { not @holds_outside(further, i) }
-  }
-
-  if span.start < @borders[0] { return none }
-  position = try further.find_where(border => span.end <= border)
-  if position > 0 and span.start < further[position - 1] { return none }
-  position
+  proof before.extension_is_cut(@totals, @overrun, borders, filled)
 }

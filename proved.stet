@@ -325,6 +325,8 @@ pub fn extending_matches_having_every_border(
   for reading in readings {
     // The periods that both have get the same share of each gap.
     invariant short.borders == borders and long.extends(short, further)
+    invariant short.has_overrun() == has_overrun
+    invariant short.summary.has_same_settings(Summary.new(settings))
 
     spec before = long
     spec short_before = short

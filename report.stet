@@ -48,11 +48,17 @@ pub type Report {
   pub readonly borders: List<Moment>,
   // Item i is for the period from border i to border i + 1.
   totals: List<Totals>,
-  // What the summary has beyond the periods. It's kept so that extending needn't add them up.
-  outside: Totals,
+  // The totals after the last border, which extending moves into a new period. They're only unknown
+  // if an earlier version stored the report, or one that it was joined with, without them.
+  overrun: Totals?,
 }
   claim are_borders(@borders) and @summary.is_cut_into(@totals, @borders)
-  claim @outside.amounts() == @summary.amounts_beyond(@totals)
+  claim @summary.allows_overrun(
+    @overrun,
+    @summary.amounts_beyond(@totals),
+    @borders[0],
+    @borders[@totals.size],
+  )
 
 pub Report is Equal
 
@@ -64,14 +70,14 @@ pub fn Report.new(settings: Settings, take borders: List<Moment>) -> Report fail
   }
 
   claim if succeeds {
-    every totals in result.totals { totals.is_zero() }
+    result.overrun is not none and every totals in result.totals { totals.is_zero() }
   }
 
   check_borders(borders)
   summary = Summary.new(settings)
   totals = List.filled(borders.size - 1, Totals.zero())
   proof summary.empty_is_cut(totals, borders)
-  Report { summary, borders, totals, outside: Totals.zero() }
+  Report { summary, borders, totals, overrun: Totals.zero() }
 }
 
 fn check_borders(borders: [Moment]) fails BordersError {
@@ -119,15 +125,20 @@ fn Report.add_sample(edit self, sample: Sample) fails OutOfOrder {
   proof accumulated.time_is_within(@totals, 0, 0, @totals.size)
   previous = @summary.ends.map(ends => ends.last)
   gained = @summary.add_sample(sample)
-  if sample.at <= @borders[0] or (previous is some(last) and @borders[@totals.size] <= last.at) {
-    // The gap misses every period, so its totals needn't be worked out again.
-    @outside = @outside.plus(gained)
-  } else if previous is some(last) {
-    @summary.rules.share(edit @totals, @borders, last, sample)
-    @summary.rules.add_outside(edit @outside, @borders, last, sample)
+  if previous is some(last) and @borders[0] < sample.at {
+    last_border = @borders[@totals.size]
+    if last.at < last_border {
+      @summary.rules.share(edit @totals, @borders, last, sample)
+      @summary.rules.add_overrun(edit @overrun, last_border, last, sample)
+    } else if edit @overrun is some(overrun) {
+      // The whole gap is after the periods, so its totals needn't be worked out again.
+      proof @summary.rules.gain_is_all((old self).summary.totals, @summary.totals, last, sample)
+      proof @summary.rules.late_gap_is_all(last, sample, last_border)
+      overrun = overrun.plus(gained)
+    }
   }
 
-  proof @summary.stays_cut(@totals, old self, sample)
+  proof @summary.stays_cut(@totals, @overrun, old self, sample)
 }
 
 // Returns every period in order, even those in which nothing is covered.
@@ -258,14 +269,14 @@ fn Report.followed_by(self, later: Report, take summary: Summary) -> Report {
   proof accumulated.time_is_within(@totals, 0, 0, @totals.size)
   proof accumulated.time_is_within(later.totals, 0, 0, later.totals.size)
   var totals = List.filled_by(@totals.size, i => @totals[i].plus(later.totals[i]))
-  var outside = @outside.plus(later.outside)
+  var overrun = if @overrun is some(a) and later.overrun is some(b) { a.plus(b) } else { none }
   if @summary.ends is some(ours) and later.summary.ends is some(theirs) {
     summary.rules.share(edit totals, @borders, ours.last, theirs.first)
-    summary.rules.add_outside(edit outside, @borders, ours.last, theirs.first)
+    summary.rules.add_overrun(edit overrun, @borders[@totals.size], ours.last, theirs.first)
   }
 
-  proof summary.join_is_cut(totals, self, later)
-  Report { summary, borders: @borders, totals, outside }
+  proof summary.join_is_cut(totals, overrun, self, later)
+  Report { summary, borders: @borders, totals, overrun }
 }
 
 // Adds the gap between two consecutive samples to the periods that it touches, and visits no
@@ -291,24 +302,13 @@ fn Rules.share(self, edit totals: [Totals], borders: [Moment], from: Sample, to:
   }
 }
 
-// Adds the parts of that gap that are before the first border or after the last.
-fn Rules.add_outside(self, edit outside: Totals, borders: [Moment], from: Sample, to: Sample) {
-  proved require from.at <= to.at, are_borders(borders)
+// Adds the part of that gap that's after the last border. An unknown overrun stays unknown.
+fn Rules.add_overrun(self, edit overrun: Totals?, last_border: Moment, from: Sample, to: Sample) {
+  proved require from.at <= to.at
 
-  // A sum of Durations would be clamped beyond this.
-  proved require 0 <= outside.covered.micros() <= (1 << 60) - (to.at - from.at).micros()
-
-  claim outside.amounts() == (old outside).amounts()
-    .plus(@all_of(from, to))
-    .minus(@share_of(from, to, borders[0], borders[borders.size - 1]))
-
-  (start, end) = (borders[0], borders[borders.size - 1])
-  proof @three_shares_are_all(from, to, start, end)
-  if from.at < start {
-    outside = outside.plus(@totals_within(from, to, from.at, start))
+  if last_border < to.at and edit overrun is some(totals) {
+    totals = totals.plus(@totals_within(from, to, last_border, to.at))
   }
-
-  if end < to.at { outside = outside.plus(@totals_within(from, to, end, to.at)) }
 }
 
 // Returns the totals of as much of the gap between two samples as lies from start to end.

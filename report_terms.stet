@@ -38,6 +38,22 @@ spec fn Summary.allows_outside(self, amounts: Amounts, start: Moment, end: Momen
       }
 }
 
+// Whether the time after end could have this overrun, and the time before start could have the rest
+// of what's outside the two. It may only be unknown if something is covered that could be on either
+// side.
+spec fn Summary.allows_overrun(
+  self,
+  overrun: Totals?,
+  outside: Amounts,
+  start: Moment,
+  end: Moment,
+) -> Bool {
+  ends = @ends else return overrun is some(known) and known.is_zero()
+  late = overrun else return ends.first.at < start and end < ends.last.at and outside.time > 0
+  @allows(late.amounts(), end, ends.last.at)
+    and @allows(outside.minus(late.amounts()), ends.first.at, start)
+}
+
 spec fn overlap(start: Moment, end: Moment, from: Moment, to: Moment) -> Int {
   max(min(end.micros(), to.micros()) - max(start.micros(), from.micros()), 0)
 }
@@ -94,6 +110,12 @@ spec fn Summary.next_share(self, next: Sample?, start: Moment, end: Moment) -> A
   @rules.share_of(ends.last, sample, start, end)
 }
 
+// What a next sample would add to all the time after a border.
+spec fn Summary.share_after(self, next: Sample?, border: Moment) -> Amounts {
+  sample = next else return Amounts.zero()
+  if border < sample.at { @next_share(sample, border, sample.at) } else { Amounts.zero() }
+}
+
 // What the last level would add to the time from start to end, if it were reported again now.
 spec fn Summary.held_share(self, now: Moment, start: Moment, end: Moment) -> Amounts {
   @next_share(@ends.map(ends => Sample { at: now, level: ends.last.level }), start, end)
@@ -106,6 +128,7 @@ spec fn Report.continues(self, before: Report, at: Moment, level: Integer) -> Bo
   @borders == before.borders
     and @summary.continues(before.summary, at, level)
     and before.grows_into(@totals, Sample { at, level })
+    and before.overrun_grows_into(@overrun, Sample { at, level })
 }
 
 // The same, for a level that's this many units.
@@ -122,12 +145,19 @@ spec fn Report.grows_into(self, totals: [Totals], sample: Sample) -> Bool {
   }
 }
 
+spec fn Report.overrun_grows_into(self, overrun: Totals?, sample: Sample) -> Bool {
+  ours = @overrun else return overrun is none
+  overrun is some(grown)
+    and grown.amounts() == ours.amounts().plus(@summary.share_after(sample, @borders[@totals.size]))
+}
+
 // Whether this reports on the samples of head, followed by those of tail.
 internal spec fn Report.is_sequence_of(self, head: Report, tail: Report) -> Bool {
   @borders == head.borders
     and @borders == tail.borders
     and @summary.is_sequence_of(head.summary, tail.summary)
     and head.joins_into(@totals, tail)
+    and head.overrun_joins_into(@overrun, tail)
 }
 
 spec fn Report.joins_into(self, totals: [Totals], tail: Report) -> Bool {
@@ -137,6 +167,14 @@ spec fn Report.joins_into(self, totals: [Totals], tail: Report) -> Bool {
   }
 }
 
+spec fn Report.overrun_joins_into(self, overrun: Totals?, tail: Report) -> Bool {
+  ours = @overrun else return overrun is none
+  theirs = tail.overrun else return overrun is none
+  between = @summary.share_after(tail.summary.first_sample(), @borders[@totals.size])
+  overrun is some(joined)
+    and joined.amounts() == ours.amounts().plus(between).plus(theirs.amounts())
+}
+
 // Whether these borders strictly increase from the report's last one.
 spec fn Report.can_be_followed_by(self, further: [Moment]) -> Bool {
   every j, border in further {
@@ -144,32 +182,27 @@ spec fn Report.can_be_followed_by(self, further: [Moment]) -> Bool {
   }
 }
 
-// Whether the report can tell what its samples gave each of the periods up to these borders.
-internal spec fn Report.can_fill(self, further: [Moment]) -> Bool {
-  @leaves_empty(further) or any i in 0..further.size { @holds_outside(further, i) }
-}
+// Whether some time after the last border is covered, if that's known.
+internal spec fn Report.has_overrun(self) -> Bool? { @overrun.map(totals => totals.covered > 0s) }
 
-// Whether the samples so far are known to have left the periods up to these borders empty.
-spec fn Report.leaves_empty(self, further: [Moment]) -> Bool {
-  ends = @summary.ends else return true
-  end = further.last() else return true
-  @outside.is_zero() or overlap(@borders[@totals.size], end, ends.first.at, ends.last.at) == 0
-}
-
-// Whether the period up to one further border has all of the span that's outside the old periods.
-spec fn Report.holds_outside(self, further: [Moment], position: Int) -> Bool {
+internal spec fn Report.is_too_late_for(self, further: [Moment]) -> Bool {
   ends = @summary.ends else return false
-  0 <= position < further.size
-    and @borders[0] <= ends.first.at
-    and (position == 0 or further[position - 1] <= ends.first.at)
-    and ends.last.at <= further[position]
+  has_overrun = @has_overrun() else return further.size > 0
+  has_overrun and any border in further { ends.first.at < border < ends.last.at }
 }
 
-// Whether this has the summary and the periods of `before`, and then these further borders.
+// Whether this has the summary and the periods of `before`, and then these further borders. What
+// was after the old last border is now in the new periods, or after them.
 internal spec fn Report.extends(self, before: Report, further: [Moment]) -> Bool {
+  added = amounts_in(@totals, before.totals.size, @totals.size)
   @summary == before.summary
     and @borders == before.borders + further
-    and every i, period in before.totals { @totals[i] == period }
+    and (every i, period in before.totals { @totals[i] == period })
+    and if before.overrun is some(whole) {
+      @overrun is some(rest) and whole.amounts() == added.plus(rest.amounts())
+    } else {
+      @overrun is none
+    }
 }
 
 // Whether these periods run from each border to the next.

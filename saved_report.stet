@@ -5,6 +5,9 @@ pub data SavedReport is Json, Bytes {
   summary: SavedSummary,
   borders_us: List<Int>,
   periods: List<SavedTotals>,
+  // The totals after the last border. They're only written if there are samples on both sides of
+  // the borders, since otherwise they follow from the rest. Earlier versions never wrote them.
+  overrun: SavedTotals? = none,
 }
 
 pub data SavedTotals { covered_us: Int, doubled_area: Text, doubled_area_above: Text }
@@ -18,10 +21,12 @@ pub Report is StandIn {
       SavedTotals.of(@totals[i]) returns _ and SavedTotals.of(@totals[i]) == period
     }
 
+    needs_overrun = @summary.straddles(@borders[0], @borders[@totals.size])
     SavedReport {
       summary: @summary.stand_in(),
       borders_us: @borders.map(border => border.micros()),
       periods: @totals.map(totals => SavedTotals.of(totals)),
+      overrun: if needs_overrun { @overrun.map(totals => SavedTotals.of(totals)) } else { none },
     }
   }
 
@@ -39,7 +44,14 @@ pub Report is StandIn {
     if not summary.can_be_cut_into(totals, borders) { return none }
     proof accumulated.time_is_within(totals, 0, 0, totals.size)
     outside = summary.totals.minus(Totals.sum_of(totals, 0, totals.size))
-    Report { summary, borders, totals, outside }
+    (start, end) = (borders[0], borders[totals.size])
+    overrun = if saved.overrun is some(written) {
+      some(try summary.read_overrun(written, outside, start, end))
+    } else {
+      summary.implied_overrun(outside, start, end)
+    }
+
+    Report { summary, borders, totals, overrun }
   }
 }
 
@@ -116,6 +128,38 @@ fn Summary.can_be_cut_into(self, totals: [Totals], borders: [Moment]) -> Bool {
   @totals.minus(sum).fits_in(time_outside, @rules.baseline)
 }
 
+// Returns none unless the time after end could have these totals, and the time before start could
+// have the rest of what's outside the two.
+fn Summary.read_overrun(
+  self,
+  saved: SavedTotals,
+  outside: Totals,
+  start: Moment,
+  end: Moment,
+) -> Totals? {
+  proved require start < end, @allows_outside(outside.amounts(), start, end)
+
+  overrun = try saved.totals(@rules.baseline)
+  span = @span() else Span { start, end }
+  if overrun.covered > @time_within(end, span.end) { return none }
+  if not outside.minus(overrun).fits_in(@time_within(span.start, start), @rules.baseline) {
+    return none
+  }
+
+  overrun
+}
+
+// Returns how much of what's outside start and end is after end, or none if there's no telling.
+fn Summary.implied_overrun(self, take outside: Totals, start: Moment, end: Moment) -> Totals? {
+  if @straddles(start, end) and outside.covered > 0s { return none }
+  if @span() is some(span) and end < span.end { outside } else { Totals.zero() }
+}
+
+// Whether there's a sample before start, and one after end.
+fn Summary.straddles(self, start: Moment, end: Moment) -> Bool {
+  @span() is some(span) and span.start < start and end < span.end
+}
+
 // Returns how much of the time from start to end is within the samples' span.
 fn Summary.time_within(self, start: Moment, end: Moment) -> Duration {
   span = @span() else return 0s
@@ -148,6 +192,11 @@ fn SavedTotals.totals(self, baseline: Integer) -> Totals? {
 spec fn SavedReport.describes(self, report: Report) -> Bool {
   @summary.describes(report.summary)
     and are_times_of(@borders_us, report.borders)
+    and (if @overrun is some(saved) {
+      report.overrun is some(found) and saved.describes(found)
+    } else {
+      true
+    })
     and @periods.size == report.totals.size
     and every i, period in @periods { period.describes(report.totals[i]) }
 }
@@ -185,7 +234,37 @@ internal proof fn Report.reads_back(self) {
     prove totals == @totals
   }
 
-  if Report.from_stand_in(saved) is some(found) { found.outside.equals_by_amounts(@outside) }
+  if saved.overrun is some(written) and @overrun is some(overrun) {
+    written.reads_back(overrun, baseline)
+  }
+
+  prove Report.from_stand_in(saved) is not none
+  found = Report.from_stand_in(saved) else return
+  prove found.summary == @summary
+  prove found.totals == @totals
+  prove found.borders == @borders
+  prove @summary.amounts_beyond(@totals) == found.summary.amounts_beyond(found.totals)
+  prove (found.overrun is none) == (@overrun is none)
+  if saved.overrun is none {
+    @one_side_has_nothing()
+    found.one_side_has_nothing()
+  }
+
+  prove found.late() == @late()
+  if found.overrun is some(theirs) and @overrun is some(ours) { theirs.equals_by_amounts(ours) }
+}
+
+// Without samples on both sides of the borders, the overrun is all that's outside them, or nothing.
+proof fn Report.one_side_has_nothing(self) {
+  spec end = @borders[@totals.size]
+
+  claim if @overrun is not none and not @summary.straddles(@borders[0], end) {
+    @late()
+      == if @summary.ends_after(end) { @summary.amounts_beyond(@totals) } else { Amounts.zero() }
+  }
+
+  if @early().time == 0 { @early().no_time_is_nothing(@summary.rules.baseline.value()) }
+  if @late().time == 0 { @late().no_time_is_nothing(@summary.rules.baseline.value()) }
 }
 
 proof fn SavedTotals.reads_back(self, totals: Totals, baseline: Integer) {

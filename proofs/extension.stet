@@ -1,23 +1,49 @@
 // Why an extended report is the one that would have had all its borders from the start.
 part of gauge
 
-// The new periods are empty, except that the one at `filled` has what was outside the old ones.
-proof fn Report.extension_is_cut(self, totals: [Totals], further: [Moment], filled: Int?) {
+// Whether the period up to one further border has all of the span that's after the old periods.
+spec fn Report.holds_overrun(self, further: [Moment], position: Int) -> Bool {
+  ends = @summary.ends else return false
+  0 <= position < further.size
+    and (position == 0 or further[position - 1] <= ends.first.at)
+    and ends.last.at <= further[position]
+}
+
+// The new periods are empty, except that the one at `filled` has what was after the old ones.
+proof fn Report.extension_is_cut(
+  self,
+  totals: [Totals],
+  overrun: Totals?,
+  further: [Moment],
+  filled: Int?,
+) {
   spec borders = @borders + further
   spec size = @totals.size
 
   require @can_be_followed_by(further), totals.size == size + further.size
+  require further.size > 0, not @is_too_late_for(further)
   require every i, period in @totals { totals[i] == period }
   require every i in size..totals.size { filled == i - size or totals[i].is_zero() }
   require if filled is some(i) {
-    @holds_outside(further, i) and totals[size + i] == @outside
+    @holds_overrun(further, i)
+      and @overrun == totals[size + i]
+      and overrun is some(rest)
+      and rest.is_zero()
   } else {
-    @leaves_empty(further)
+    overrun == @overrun
+      and (@late().time == 0
+        or (@summary.ends is some(ends) and further[further.size - 1] <= ends.first.at))
   }
 
   claim are_borders(borders) and @summary.is_cut_into(totals, borders)
-  claim @summary.amounts_beyond(totals)
-    == if filled is none { @outside.amounts() } else { Amounts.zero() }
+  claim @summary.allows_overrun(
+    overrun,
+    @summary.amounts_beyond(totals),
+    borders[0],
+    borders[totals.size],
+  )
+  claim amounts_in(totals, size, totals.size)
+    == if filled is none { Amounts.zero() } else { @late() }
 
   equal_periods_add_up(totals, @totals, size)
   ranges_add_up(totals, 0, size, totals.size)
@@ -25,11 +51,6 @@ proof fn Report.extension_is_cut(self, totals: [Totals], further: [Moment], fill
     one_period_is_all(totals, size, size + i)
   } else {
     zeros_add_up(totals, size, totals.size)
-
-    // The new periods may enclose samples that are all in one instant, and so cover nothing.
-    if @summary.ends is some(ends) and @borders[size] <= ends.first.at {
-      @uncovered_is_zero(0, size)
-    }
   }
 }
 
@@ -84,9 +105,17 @@ internal proof fn Report.goes_on_extending(
   theirs = short.summary.ends else return
   ours.last.level.equals_by_value(theirs.last.level)
   @summary.continuation_is_unique(short.summary, before.summary, ours.last)
+  before.growth_adds_up(@totals, ours.last, short.totals.size, @totals.size)
+  before.summary.shares_after_add_up(ours.last, @borders[short.totals.size], @borders[@totals.size])
   prove every i, period in short.totals { @totals[i] == period } by {
     period.equals_by_amounts(@totals[i])
   }
+}
+
+proof fn Summary.shares_after_add_up(self, next: Sample, start: Moment, end: Moment) {
+  require start <= end, not @ends_after(next.at)
+
+  claim @next_share(next, start, end).plus(@share_after(next, end)) == @share_after(next, start)
 }
 
 proof fn Summary.continuation_is_unique(self, other: Summary, before: Summary, sample: Sample) {
@@ -110,7 +139,8 @@ internal proof fn Report.extension_is_unique(
   short: Report,
   further: [Moment],
 ) {
-  require @extends(short, further), other.extends(short, further), short.can_fill(further)
+  require @extends(short, further), other.extends(short, further)
+  require not short.is_too_late_for(further)
 
   claim self == other
 
@@ -122,31 +152,32 @@ internal proof fn Report.extension_is_unique(
     }
   }
 
-  @outside.equals_by_amounts(other.outside)
+  prove @totals == other.totals
+
+  if @overrun is some(ours) and other.overrun is some(theirs) { ours.equals_by_amounts(theirs) }
 }
 
 proof fn Report.new_period_is_known(self, short: Report, further: [Moment], position: Int) {
   spec size = short.totals.size
-  spec is_filled = not short.leaves_empty(further) and short.holds_outside(further, position)
 
-  require @extends(short, further), short.can_fill(further), 0 <= position < further.size
+  require @extends(short, further), not short.is_too_late_for(further), 0 <= position < further.size
 
   claim @totals[size + position].amounts()
-    == if is_filled { short.outside.amounts() } else { Amounts.zero() }
+    == if short.holds_overrun(further, position) { short.late() } else { Amounts.zero() }
 
   at = size + position
-  equal_periods_add_up(@totals, short.totals, size)
-  ranges_add_up(@totals, 0, size, at)
-  ranges_add_up(@totals, 0, at + 1, @totals.size)
+  baseline = @summary.rules.baseline.value()
+  ranges_add_up(@totals, size, at + 1, @totals.size)
   prove @borders[at + 1] == further[position] and @borders[size] == short.borders[size]
   prove every i, border in further { @borders[size + 1 + i] == border }
-  if is_filled {
+  if short.holds_overrun(further, position) {
     @uncovered_is_zero(at + 1, @totals.size)
     if position > 0 { @uncovered_is_zero(size, at) }
+    @late().no_time_is_nothing(baseline)
   } else {
-    // Either it shares no time with the span, or the old periods have all that's covered.
+    // Either it shares no time with the span, or nothing after the old periods is covered.
     accumulated.time_is_within(@totals, size, at, @totals.size)
     accumulated.time_is_within(@totals, at + 1, @totals.size, @totals.size)
-    @totals[at].amounts().no_time_is_nothing(@summary.rules.baseline.value())
+    @totals[at].amounts().no_time_is_nothing(baseline)
   }
 }

@@ -18,61 +18,49 @@ proof fn zeros_add_up(totals: [Totals], first: Int, last: Int) {
   if first < last { zeros_add_up(totals, first, last - 1) }
 }
 
-proof fn Summary.stays_cut(self, totals: [Totals], before: Report, sample: Sample) {
+proof fn Summary.stays_cut(
+  self,
+  totals: [Totals],
+  overrun: Totals?,
+  before: Report,
+  sample: Sample,
+) {
   spec borders = before.borders
 
   require not before.summary.ends_after(sample.at)
   require @continues(before.summary, sample.at, sample.level), before.grows_into(totals, sample)
+  require before.overrun_grows_into(overrun, sample)
 
   claim @is_cut_into(totals, borders)
-  claim @amounts_beyond(totals)
-    == if before.summary.ends is some(ends) {
-      before.outside.amounts()
-        .plus(@rules.all_of(ends.last, sample))
-        .minus(@rules.share_of(ends.last, sample, borders[0], borders[totals.size]))
-    } else {
-      before.outside.amounts()
-    }
+  claim @allows_overrun(overrun, @amounts_beyond(totals), borders[0], borders[totals.size])
 
+  (start, end) = (borders[0], borders[totals.size])
   before.growth_adds_up(totals, sample, 0, totals.size)
   if before.summary.ends is some(ends) {
     @rules.gain_is_all(before.summary.totals, @totals, ends.last, sample)
-    before.summary.rest_is_possible(
-      sample,
-      before.outside.amounts(),
-      borders[0],
-      borders[totals.size],
-    )
   }
 
+  before.summary.sides_grow(sample, before.early(), before.late(), start, end)
   prove every i, period in totals { @allows(period.amounts(), borders[i], borders[i + 1]) } by {
     before.summary.share_is_possible(sample, before.totals[i].amounts(), borders[i], borders[i + 1])
   }
 }
 
-proof fn Summary.join_is_cut(self, totals: [Totals], head: Report, tail: Report) {
+proof fn Summary.join_is_cut(self, totals: [Totals], overrun: Totals?, head: Report, tail: Report) {
   spec borders = head.borders
-  spec apart = head.outside.amounts().plus(tail.outside.amounts())
-  spec next = tail.summary.first_sample()
 
   require borders == tail.borders, @is_sequence_of(head.summary, tail.summary)
-  require head.joins_into(totals, tail)
+  require head.joins_into(totals, tail), head.overrun_joins_into(overrun, tail)
 
   claim @is_cut_into(totals, borders)
-  claim @amounts_beyond(totals)
-    == if head.summary.ends is some(ends) and next is some(sample) {
-      apart.plus(@rules.all_of(ends.last, sample))
-        .minus(@rules.share_of(ends.last, sample, borders[0], borders[totals.size]))
-    } else {
-      apart
-    }
+  claim @allows_overrun(overrun, @amounts_beyond(totals), borders[0], borders[totals.size])
 
+  next = tail.summary.first_sample()
+  (early, late) = (head.early().plus(tail.early()), head.late().plus(tail.late()))
   head.join_adds_up(totals, tail, totals.size)
-  head.outside.amounts().sum_is_possible(tail.outside.amounts(), @rules.baseline.value())
-  if next is some(sample) {
-    head.summary.rest_is_possible(sample, apart, borders[0], borders[totals.size])
-  }
-
+  head.early().sum_is_possible(tail.early(), @rules.baseline.value())
+  head.late().sum_is_possible(tail.late(), @rules.baseline.value())
+  head.summary.sides_grow(next, early, late, borders[0], borders[totals.size])
   prove every i, period in totals { @allows(period.amounts(), borders[i], borders[i + 1]) } by {
     earlier = head.totals[i].amounts()
     prove tail.summary.allows(tail.totals[i].amounts(), borders[i], borders[i + 1])
@@ -118,34 +106,51 @@ proof fn Rules.gain_is_all(self, before: Totals, after: Totals, from: Sample, to
   line.whole_is_exact(gain.above, @baseline.value())
 }
 
-// What the next gap has outside two times is made of two of its shares, so it keeps their limits.
-proof fn Summary.rest_is_possible(self, next: Sample, before: Amounts, start: Moment, end: Moment) {
-  require start <= end, before.is_possible(@rules.baseline.value())
-  require not @ends_after(next.at), fixed.is_in_range(next.level.value())
+// A gap that starts at or after a border lies wholly after it.
+proof fn Rules.late_gap_is_all(self, from: Sample, to: Sample, border: Moment) {
+  require border <= from.at <= to.at
 
-  claim if @ends is some(ends) {
-    rest = @rules.all_of(ends.last, next).minus(@next_share(next, start, end))
-    before.plus(rest).is_possible(@rules.baseline.value())
-      and rest.time
-        <= (next.at - ends.last.at).micros() - overlap(start, end, ends.last.at, next.at)
-  }
-
-  ends = @ends else return
-  (from, to) = (min(ends.last.at, start), max(next.at, end))
-  (early, late) = (@next_share(next, from, start), @next_share(next, end, to))
-  prove early.plus(@next_share(next, start, end)).plus(late) == @rules.all_of(ends.last, next)
-  @share_is_possible(next, before, from, start)
-  @share_is_possible(next, before.plus(early), end, to)
+  claim @all_of(from, to)
+    == if border < to.at { @share_of(from, to, border, to.at) } else { Amounts.zero() }
 }
 
-// A gap is what's before two times, what's between them and what's after them.
-proof fn Rules.three_shares_are_all(self, from: Sample, to: Sample, start: Moment, end: Moment) {
-  spec early = if from.at < start { @share_of(from, to, from.at, start) } else { Amounts.zero() }
-  spec late = if end < to.at { @share_of(from, to, end, to.at) } else { Amounts.zero() }
+// What a report has on each side of its periods. With an unknown overrun, it all counts as early.
+spec fn Report.early(self) -> Amounts { @summary.amounts_beyond(@totals).minus(@late()) }
 
-  require from.at <= to.at, start <= end
+spec fn Report.late(self) -> Amounts {
+  if @overrun is some(overrun) { overrun.amounts() } else { Amounts.zero() }
+}
 
-  claim early.plus(@share_of(from, to, start, end)).plus(late) == @all_of(from, to)
+// The next gap is what's before two times, what's between them and what's after them. The amounts
+// on each side stay possible when they get their share.
+proof fn Summary.sides_grow(
+  self,
+  next: Sample?,
+  early: Amounts,
+  late: Amounts,
+  start: Moment,
+  end: Moment,
+) {
+  spec baseline = @rules.baseline.value()
+  spec from = if @ends is some(ends) { min(ends.last.at, start) } else { start }
+  spec before = @next_share(next, from, start)
+  spec after = @share_after(next, end)
+
+  require start <= end, early.is_possible(baseline), late.is_possible(baseline)
+  require if next is some(sample) {
+    not @ends_after(sample.at) and fixed.is_in_range(sample.level.value())
+  }
+
+  claim if @ends is some(ends) and next is some(sample) {
+    before.plus(@next_share(next, start, end)).plus(after) == @rules.all_of(ends.last, sample)
+  }
+
+  claim early.plus(before).is_possible(baseline) and late.plus(after).is_possible(baseline)
+  claim early.plus(before).plus(late.plus(after)).is_possible(baseline)
+
+  @share_is_possible(next, early, from, start)
+  if next is some(sample) and end < sample.at { @share_is_possible(next, late, end, sample.at) }
+  early.plus(before).sum_is_possible(late.plus(after), baseline)
 }
 
 proof fn Summary.shares_add_up(self, next: Sample?, start: Moment, middle: Moment, end: Moment) {

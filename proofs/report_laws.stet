@@ -156,7 +156,7 @@ internal proof fn Report.sequence_is_unique(self, other: Report, head: Report, t
     period.equals_by_amounts(other.totals[i])
   }
 
-  @outside.equals_by_amounts(other.outside)
+  if @overrun is some(ours) and other.overrun is some(theirs) { ours.equals_by_amounts(theirs) }
 }
 
 internal proof fn Report.stays_between(

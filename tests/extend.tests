@@ -1,4 +1,5 @@
 import bytes
+import codec
 import gauge { BordersError, Report, Settings, Shape, TooLate }
 import json
 import ./helpers { averages, covered_times, morning, report_of, time }
@@ -120,7 +121,7 @@ fn hourly(first: Int, levels: [F64]) -> List<(Moment, F64)> {
 test "it's too late if two series with the same report would fill the new periods differently" {
   (one, other) = each(
     (hourly(9, [1.0, 4.0, 8.0, 0.0]), hourly(9, [1.0, 8.0, 4.0, 0.0])),
-    (hourly(7, [0.0, 4.0, 1.0, 8.0, 0.0]), hourly(7, [0.0, 8.0, 1.0, 4.0, 0.0])),
+    (hourly(8, [2.0, 1.0, 4.0, 8.0, 0.0]), hourly(8, [2.0, 1.0, 8.0, 4.0, 0.0])),
   )
 
   before = report_of(one, borders: first_hour)
@@ -131,6 +132,14 @@ test "it's too late if two series with the same report would fill the new period
   expect report.extend(morning[2..each(3, 4)]) fails TooLate(refusal)
     and refusal == TooLate { last_border: time(10), latest: one[one.size - 1].0 }
   expect report == before
+}
+
+test "levels before the borders aren't mistaken for those after them" {
+  samples = each(hourly(7, [0.0, 4.0, 1.0, 8.0, 0.0]), hourly(7, [0.0, 8.0, 1.0, 4.0, 0.0]))
+  borders = morning[..each(3, 4)]
+  var report = stored_each_way(report_of(samples, borders: first_hour))
+  report.extend(borders[2..])
+  expect report == report_of(samples, borders: borders)
 }
 
 test "samples that have passed the last border count for the one new period that they're in" {
@@ -212,6 +221,83 @@ test "it isn't too late if all that's covered outside the borders is before them
   report.extend([time(11), time(12)])
   expect covered_times(report.periods()) == [10m, 0m, 0m]
   expect averages(report.periods()) == [6.0, none, none]
+}
+
+// A version that kept no overrun stored these, after two of those samples and after all three.
+const text_of_two = `{"summary":{"shape":"held","baseline":0,`
+  + `"first":{"at_us":30600000000,"level":"4"},"last":{"at_us":35100000000,"level":"20"},`
+  + `"covered_us":4500000000,"doubled_area":"36000000000","doubled_area_above":"36000000000"},`
+  + `"borders_us":[32400000000,36000000000],"periods":[`
+  + `{"covered_us":2700000000,"doubled_area":"21600000000","doubled_area_above":"21600000000"}]}`
+
+const hex_of_two = "838e0eb75798e1a1030e081a0acdfe4b32313630303030303030304b3231"
+  + "3630303030303030301b00bbeea0880e081a0ae544ba75c090f8bb89e7cdfe4b33363030303030303030304b"
+  + "3336303030303030303030c00fa0e20000000000000000822245447c1c00f2e61f074134822245447c1c007f"
+  + "1f2c08423230e01c008d380c01eb0200c4308b070000000068c46108000000"
+
+const text_of_three = `{"summary":{"shape":"held","baseline":0,`
+  + `"first":{"at_us":30600000000,"level":"4"},"last":{"at_us":37800000000,"level":"0"},`
+  + `"covered_us":7200000000,"doubled_area":"144000000000","doubled_area_above":"144000000000"},`
+  + `"borders_us":[32400000000,36000000000],"periods":[`
+  + `{"covered_us":3600000000,"doubled_area":"57600000000","doubled_area_above":"57600000000"}]}`
+
+const hex_of_three = "838e0eb75798e1a1030e081a0acdfe4b35373630303030303030304b3537"
+  + "3630303030303030301b00a493d6880e081a0ae544ba75c090f8bb89e7cdfe4c313434303030303030303030"
+  + "4c313434303030303030303030c00fa0e20000000000000000822245447c1c00f2e61f074134822245447c1c"
+  + "003a0ecd084130e01c004827ad01eb0200c4308b070000000068c46108000000"
+
+fn read_each_way(text: Str, hex: Str) -> Report {
+  stored = codec.from_hex(hex) else panic("it's hex")
+  each(json.decode<Report>(text), bytes.try_decode<Report>(stored) else panic("it's a report"))
+}
+
+test "an earlier stored report with no sample after its last border goes on as a new one would" {
+  var report = read_each_way(text_of_two, hex_of_two)
+  report.add(time(10, 30), 0.0)
+  expect_to_go_on(report)
+}
+
+test "an earlier stored report with samples on both sides is read, but can't be extended" {
+  earlier = read_each_way(text_of_three, hex_of_three)
+  expect averages(earlier.periods()) == [8.0]
+  expect earlier.summary.totals.covered == 120m and earlier.summary.totals.area(1h) == 20.0
+
+  // Nor does a further sample or a join make its overrun known.
+  var sampled = copy earlier
+  sampled.add(time(11), 1.0)
+  other = report_of([(each(time(8), time(11)), 1.0)], borders: first_hour)
+  before = each(earlier, sampled, earlier.join(other), other.join(earlier))
+  var report = stored_each_way(before)
+  expect report.extend([time(11)]) fails TooLate(_)
+  report.extend([])
+  expect report == before
+}
+
+test "an earlier stored report can be extended if nothing outside its borders is covered" {
+  samples = [(time(7), 1.0), (time(9), 2.0), (time(9, 20), 3.0), (time(11, 30), 4.0)]
+  settings = Settings { max_silence: 30m }
+  var saved = report_of(samples, settings, first_hour).stand_in()
+  saved.overrun = none
+  var report = json.decode<Report>(json.encode(saved))
+  report.extend(morning[2..])
+  expect report == report_of(samples, settings)
+}
+
+// Users keep this text and these bytes too, so a later version has to go on reading them.
+const text_with_overrun = text_of_three.trim_suffix("}")
+  + `,"overrun":{"covered_us":1800000000,`
+  + `"doubled_area":"72000000000","doubled_area_above":"72000000000"}}`
+
+const hex_with_overrun = "848e0eb75798e179f8a1030e081a0acdfe4b35373630303030303030304b3537"
+  + "3630303030303030301b00a493d6880e081a0ae544ba75c090f8bb89e7cdfe4c313434303030303030303030"
+  + "4c313434303030303030303030c00fa0e20000000000000000822245447c1c00f2e61f074134822245447c1c"
+  + "003a0ecd084130e01c004827ad01eb0200c4308b070000000068c46108000000830e081a0acdfe4b37323030"
+  + "303030303030304b37323030303030303030301b00d2496b"
+
+test "a stored report gains its overrun only if there are samples on both sides" {
+  expect json.encode(report_of(straddling[..2], borders: first_hour)) == text_of_two
+  expect json.encode(report_of(straddling, borders: first_hour)) == text_with_overrun
+  expect_to_go_on(read_each_way(text_with_overrun, hex_with_overrun))
 }
 
 test "an altered report isn't read if extending it would give a period impossible totals" {

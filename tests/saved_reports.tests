@@ -1,6 +1,6 @@
 import bytes
 import codec
-import gauge { Report, SavedReport, Settings, Shape }
+import gauge { Report, SavedReport, SavedTotals, Settings, Shape, Silence }
 import json
 import ./helpers { averages, covered_times, earliest, latest, morning, report_of, time }
 
@@ -204,31 +204,59 @@ fn is_possible(covered: Int, area: Int, above: Int) -> Bool {
   if covered == 0 { area == 0 and above == 0 } else { covered > 0 and above >= max(area, 0) }
 }
 
+// Has one period, from 2 µs to 4 µs, and a level of 0.5 from the first microsecond to the last.
+fn tiny_report(first: Int, last: Int) -> SavedReport {
+  times = [first, min(first + 1, last), last]
+  settings = Settings { max_silence: each<Silence?>(none, 1us) }
+  borders = [time(0) + 2us, time(0) + 4us]
+  report_of(times.map(at => (time(0) + at * 1us, 0.5)), settings, borders).stand_in()
+}
+
+fn totals_of(covered_us: Int, area: Int, above: Int) -> SavedTotals {
+  SavedTotals { covered_us, doubled_area: "{area}", doubled_area_above: "{above}" }
+}
+
 test "a period is read exactly if it's possible, and leaves what's possible for the time outside" {
-  // The period is from 2 µs to 4 µs, and the samples are on every side of it.
   first = each(0..=5)
   last = each(first..=6)
-  times = [first, min(first + 1, last), last]
-  settings = Settings { max_silence: each<gauge.Silence?>(none, 1us) }
-  borders = [time(0) + 2us, time(0) + 4us]
-  var saved = report_of(times.map(at => (time(0) + at * 1us, 0.5)), settings, borders).stand_in()
+  var saved = tiny_report(first, last)
 
-  // At that level, both of the summary's doubled areas equal its covered time.
+  if each(true, false) { saved.overrun = none }
+
+  // At that level, both doubled areas equal the covered time.
+  late = saved.overrun?.covered_us else 0
   whole = saved.summary.covered_us
   inside = [2, 3].count(at => first <= at < last)
+  room = if saved.overrun is none { last - first - inside } else { 2 - first }
   for covered in -1..=3 {
     for area in -1..=whole + 1 {
       for above in -1..=whole + 1 {
-        saved.periods[0] = gauge.SavedTotals {
-          covered_us: covered,
-          doubled_area: "{area}",
-          doubled_area_above: "{above}",
-        }
-
+        saved.periods[0] = totals_of(covered, area, above)
         fits_inside = is_possible(covered, area, above) and covered <= inside
-        fits_outside = is_possible(whole - covered, whole - area, whole - above)
-          and whole - covered <= last - first - inside
+        rest = whole - late
+        fits_outside =
+          is_possible(rest - covered, rest - area, rest - above) and rest - covered <= room
         expect is_read(saved) == (fits_inside and fits_outside)
+      }
+    }
+  }
+}
+
+test "an overrun is read exactly if it's possible, and leaves what's possible before the borders" {
+  first = each(0..=5)
+  last = each(first..=6)
+  var saved = tiny_report(first, last)
+
+  outside = saved.summary.covered_us - saved.periods[0].covered_us
+  for covered in -1..=3 {
+    for area in -1..=outside + 1 {
+      for above in -1..=outside + 1 {
+        saved.overrun = totals_of(covered, area, above)
+        fits_after =
+          is_possible(covered, area, above) and covered <= [4, 5].count(at => first <= at < last)
+        fits_before = is_possible(outside - covered, outside - area, outside - above)
+          and outside - covered <= [0, 1].count(at => first <= at < last)
+        expect is_read(saved) == (fits_after and fits_before)
       }
     }
   }
