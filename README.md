@@ -54,7 +54,15 @@ demo/main.stet is a longer example, with a sloping level and a stored summary.
 
 Join only neighbors. If Monday is joined to Wednesday, all of Tuesday is filled in as a gap between
 two samples would be, unless `max_silence` rules that out, and Tuesday's own summary then overlaps
-the result. To keep a summary for later, write it with `json.encode` or `bytes.encode`.
+the result.
+
+**Check a sample's time before you add it,** since no sample can be taken back. One that's dated a
+year ahead by mistake fills in the time up to it, and so every later period of a report, unless
+`max_silence` rules that out, and the next real one is refused with `OutOfOrder`.
+
+To keep a summary for later, write it with `json.encode` or `bytes.encode`. In JSON, times and the
+allowed silence are numbers of microseconds. A tool that reads numbers as floats may round those
+beyond 2^53, such as times after the year 2255.
 
 ## Reports by period
 A summary spans only its first sample to its last, so one for each hour would lose the level that's
@@ -181,6 +189,9 @@ size grows with its periods, and not with its samples. Adding a sample takes abo
 for a summary, if its gap is in one period. That period is found by a binary search. Extending
 doesn't walk through the periods that are there. Adding a sample and an hour, a million times over,
 took about a second.
+
+Totals between two borders take time for each period that they span. Reading the total since the
+start after every hour of five years took 100 s, against 0.3 s for the last day's.
 
 ## What's proved
 - No call panics, and every call on a `Summary`, a `Report` or their `Totals` ends. A negative
