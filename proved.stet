@@ -244,9 +244,9 @@ pub fn reports_join_as_one_pass(
 
   head = copy one_pass
 
-  // From here on, the one pass is always what joining the head to the tail would give.
   proof head.empty_tail_adds_nothing(tail)
   for reading in later {
+    // The one pass is always what joining the head to the tail would give.
     invariant one_pass.is_sequence_of(head, tail)
 
     spec before = one_pass
@@ -326,7 +326,6 @@ pub fn extending_matches_having_every_border(
     // The periods that both have get the same share of each gap.
     invariant short.borders == borders and long.extends(short, further)
     invariant short.has_overrun() == has_overrun
-    invariant short.summary.has_same_settings(Summary.new(settings))
 
     spec before = long
     spec short_before = short

@@ -122,7 +122,6 @@ fn Report.add_sample(edit self, sample: Sample) fails OutOfOrder {
   claim if fails OutOfOrder(refusal) { @summary.explains(refusal, sample.at) }
   claim if fails { self == old self } else { @continues(old self, sample.at, sample.level) }
 
-  proof accumulated.time_is_within(@totals, 0, 0, @totals.size)
   previous = @summary.ends.map(ends => ends.last)
   gained = @summary.add_sample(sample)
   if previous is some(last) and @borders[0] < sample.at {

@@ -114,6 +114,8 @@ fn Summary.can_be_cut_into(self, totals: [Totals], borders: [Moment]) -> Bool {
   var sum = Totals.zero()
   for i, period in totals {
     invariant sum.amounts() == amounts_in(totals, 0, i) and 0s <= sum.covered <= @totals.covered
+
+    // Each period so far fits between its own borders.
     invariant every j in 0..i { @allows(totals[j].amounts(), borders[j], borders[j + 1]) }
 
     proof accumulated.time_is_within(totals, 0, i + 1, totals.size)

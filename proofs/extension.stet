@@ -152,8 +152,6 @@ internal proof fn Report.extension_is_unique(
     }
   }
 
-  prove @totals == other.totals
-
   if @overrun is some(ours) and other.overrun is some(theirs) { ours.equals_by_amounts(theirs) }
 }
 
@@ -168,8 +166,6 @@ proof fn Report.new_period_is_known(self, short: Report, further: [Moment], posi
   at = size + position
   baseline = @summary.rules.baseline.value()
   ranges_add_up(@totals, size, at + 1, @totals.size)
-  prove @borders[at + 1] == further[position] and @borders[size] == short.borders[size]
-  prove every i, border in further { @borders[size + 1 + i] == border }
   if short.holds_overrun(further, position) {
     @uncovered_is_zero(at + 1, @totals.size)
     if position > 0 { @uncovered_is_zero(size, at) }

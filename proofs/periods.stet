@@ -63,8 +63,9 @@ proof fn Summary.join_is_cut(self, totals: [Totals], overrun: Totals?, head: Rep
   head.summary.sides_grow(next, early, late, borders[0], borders[totals.size])
   prove every i, period in totals { @allows(period.amounts(), borders[i], borders[i + 1]) } by {
     earlier = head.totals[i].amounts()
-    prove tail.summary.allows(tail.totals[i].amounts(), borders[i], borders[i + 1])
     head.summary.share_is_possible(next, earlier, borders[i], borders[i + 1])
+
+    // It stays possible when the tail's totals are added too.
     earlier.plus(head.summary.next_share(next, borders[i], borders[i + 1]))
       .sum_is_possible(tail.totals[i].amounts(), @rules.baseline.value())
   }
@@ -149,6 +150,8 @@ proof fn Summary.sides_grow(
   claim early.plus(before).plus(late.plus(after)).is_possible(baseline)
 
   @share_is_possible(next, early, from, start)
+
+  // The late side only gets a share if the gap runs past the end.
   if next is some(sample) and end < sample.at { @share_is_possible(next, late, end, sample.at) }
   early.plus(before).sum_is_possible(late.plus(after), baseline)
 }

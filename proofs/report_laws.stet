@@ -79,6 +79,9 @@ internal proof fn Report.enclosing_range_is_all(self, start: Moment, end: Moment
   @uncovered_is_zero(last, @totals.size)
   ranges_add_up(@totals, 0, first, last)
   ranges_add_up(@totals, 0, last, @totals.size)
+
+  // No time is left for outside the borders, so no area is either.
+  @summary.amounts_beyond(@totals).no_time_is_nothing(@summary.rules.baseline.value())
 }
 
 proof fn ranges_add_up(totals: [Totals], first: Int, middle: Int, last: Int) {
