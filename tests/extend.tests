@@ -2,9 +2,8 @@ import bytes
 import codec
 import gauge { BordersError, Report, Settings, Shape, TooLate }
 import json
-import ./helpers { averages, covered_times, morning, report_of, time }
+import ./helpers { averages, covered_times, first_hour, morning, report_of, time }
 
-const first_hour: List<Moment> = [time(9), time(10)]
 const above_ten = Settings { baseline: 10.0 }
 const queue: List<(Moment, F64)> = [(time(8, 30), 4.0), (time(9, 45), 20.0), (time(11, 30), 0.0)]
 
@@ -221,6 +220,42 @@ test "it isn't too late if all that's covered outside the borders is before them
   report.extend([time(11), time(12)])
   expect covered_times(report.periods()) == [10m, 0m, 0m]
   expect averages(report.periods()) == [6.0, none, none]
+}
+
+test "a jump on the last border counts only for the new period" {
+  samples = [(time(9), 0.0), (time(10), 10.0), (time(10), 20.0), (time(10, 30), 0.0)]
+  var report = report_of(samples, Settings { shape: :sloping, baseline: 5.0 }, first_hour)
+  report.extend([time(11)])
+  expect covered_times(report.periods()) == [60m, 30m] and averages(report.periods()) == [5.0, 10.0]
+  expect report.periods().map(period => period.totals.area_above(1h)) == [1.25, 2.8125]
+}
+
+test "a border is too late even in a silence, and one after every sample isn't" {
+  samples = [
+    (time(8), 1.0),
+    (time(10, 10), 2.0),
+    (time(10, 20), 6.0),
+    (time(10, 50), 9.0),
+    (time(11, 30), 4.0),
+    (time(11, 40), 0.0),
+  ]
+
+  var report = report_of(samples, Settings { max_silence: 30m, baseline: 3.0 }, first_hour)
+  expect report.extend([time(11), time(12)]) fails TooLate(_)
+  report.extend([time(12)])
+  expect covered_times(report.periods()) == [0m, 50m] and averages(report.periods()) == [none, 4.8]
+  expect report.periods()[1].totals.area_above(1m) == 100.0
+}
+
+test "reports that are joined after their last border can be extended around their samples" {
+  sloping = Settings { shape: :sloping }
+  earlier = report_of([(time(10, 10), 2.0), (time(10, 20), 4.0)], sloping, first_hour)
+  later = report_of([(time(10, 40), 8.0), (time(11), 0.0)], sloping, first_hour)
+  var report = later.join(earlier)
+  expect report.extend([time(10, 30)]) fails TooLate(_)
+  report.extend([time(10, 10), time(11)])
+  expect covered_times(report.periods()) == [0m, 0m, 50m]
+  expect averages(report.periods()) == [none, none, 4.6]
 }
 
 // A version that kept no overrun stored these, after two of those samples and after all three.

@@ -15,6 +15,7 @@ pub fn summarize(samples: [(Int, F64)], settings: Settings = Settings {}) -> Sum
 pub fn time(hour: Int, minute: Int = 0) -> Moment { Moment.epoch() + hour * 1h + minute * 1m }
 
 pub const morning: List<Moment> = [time(9), time(10), time(11), time(12)]
+pub const first_hour: List<Moment> = [time(9), time(10)]
 
 pub fn report_of(
   samples: [(Moment, F64)],

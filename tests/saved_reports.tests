@@ -1,8 +1,8 @@
 import bytes
 import codec
-import gauge { Report, SavedReport, SavedTotals, Settings, Shape, Silence }
+import gauge { Report, SavedReport, SavedTotals, Settings, Shape, Silence, TooLate }
 import json
-import ./helpers { averages, covered_times, earliest, latest, morning, report_of, time }
+import ./helpers { averages, covered_times, earliest, first_hour, latest, morning, report_of, time }
 
 const strict = Settings { max_silence: 30m }
 
@@ -53,6 +53,53 @@ test "a report that an earlier version stored can be extended" {
   var report = each(json.decode<Report>(stored), from_bytes)
   report.extend([time(13)])
   expect report == report_of(samples, strict, morning + [time(13)])
+}
+
+const stored_slope = `{"summary":{"shape":"sloping","baseline":-2,`
+  + `"first":{"at_us":-7200000000,"level":"-8"},"last":{"at_us":7200000000,"level":"8"},`
+  + `"covered_us":14400000000,"doubled_area":"0","doubled_area_above":"90000000000"},`
+  + `"borders_us":[-3600000000,0,3600000000],"periods":[`
+  + `{"covered_us":3600000000,"doubled_area":"-14400000000","doubled_area_above":"3600000000"},`
+  + `{"covered_us":3600000000,"doubled_area":"14400000000","doubled_area_above":"28800000000"}],`
+  + `"overrun":{"covered_us":3600000000,`
+  + `"doubled_area":"43200000000","doubled_area_above":"57600000000"}}`
+
+test "a slope across every border is stored with its overrun, and can then be extended" {
+  settings = Settings { shape: :sloping, baseline: -2.0 }
+  slope = report_of([(time(-2), -8.0), (time(2), 8.0)], settings, [time(-1), time(0), time(1)])
+  expect json.encode(slope) == stored_slope
+
+  var report = json.decode<Report>(stored_slope)
+  report.extend([time(2)])
+  expect averages(report.periods()) == [-2.0, 2.0, 6.0]
+  expect report.periods().map(period => period.totals.area_above(1h)) == [0.5, 4.0, 8.0]
+}
+
+fn with_overrun(text: Str, covered_us: Int) -> Text {
+  text.trim_suffix("}")
+    + ",\"overrun\":\{\"covered_us\":{covered_us},"
+    + `"doubled_area":"0","doubled_area_above":"0"}}`
+}
+
+test "an empty report is stored with no overrun, and is only read with one that's empty" {
+  empty = report_of([], borders: first_hour)
+  text = json.encode(empty)
+  expect not text.contains("overrun")
+
+  found = json.decode<Report>(with_overrun(text, 0))
+  expect found == empty and json.encode(found) == text
+  expect json.try_decode<Report>(with_overrun(text, 1)) is none
+}
+
+test "a report that has lost its overrun is still too late after a join with an empty one" {
+  straddling = [(time(8, 30), 4.0), (time(9, 45), 20.0), (time(10, 30), 0.0)]
+  text = json.encode(report_of(straddling, borders: first_hour))
+  lost = json.decode<Report>(text.cut_text(`,"overrun"`).0 + "}")
+  empty = report_of([], borders: first_hour)
+  var report = each(lost.join(empty), empty.join(lost))
+  expect report == lost
+  expect report.extend([time(12)]) fails TooLate(_)
+  expect report.extend([time(10)]) fails :not_increasing(_, _)
 }
 
 test "a report reads back exactly" (settings: Settings, steps: [(u32, F64)]) {

@@ -1,5 +1,5 @@
 import gauge { OutOfOrder, Report, Settings, Shape, Summary }
-import ./helpers { averages, covered_times, report_of, second, summarize, time }
+import ./helpers { averages, covered_times, first_hour, report_of, second, summarize, time }
 
 test "a level that hasn't changed is counted up to now" {
   totals = summarize([(0, 0.0), (10, 4.0)], Settings { baseline: 1.0 }).totals_until(second(40))
@@ -52,6 +52,28 @@ test "a report can't be cut short of its last sample" {
     at: time(9, 29),
     latest: time(9, 30),
   }
+}
+
+test "a level from before the first border is held into the period, and no further" {
+  report = report_of([(time(8), 1.0), (time(8, 30), 6.0)], borders: first_hour)
+  expect covered_times(report.periods_until(time(8, 45))) == [0m]
+  expect report.periods_until(time(8, 15)) fails OutOfOrder { at: time(8, 15), latest: time(8, 30) }
+
+  (now, covered) = each((time(9, 15), 15m), (time(12), 60m))
+  periods = report.periods_until(now)
+  expect covered_times(periods) == [covered] and averages(periods) == [6.0]
+}
+
+test "a time before the last sample is refused, even if every period ended before it" {
+  var report = report_of([(time(9), 2.0), (time(10, 30), 6.0)], borders: first_hour)
+  refusal = OutOfOrder { at: time(10, 15), latest: time(10, 30) }
+  expect report.periods_until(time(10, 15)) fails OutOfOrder(e) and e == refusal
+  expect report.totals_between_until(time(9), time(10), time(10, 15)) fails OutOfOrder(e)
+    and e == refusal
+
+  report.extend([time(11)])
+  periods = report.periods_until(time(11))
+  expect covered_times(periods) == [60m, 60m] and averages(periods) == [2.0, 4.0]
 }
 
 test "a bad range is reported ahead of a time that's out of order" {
