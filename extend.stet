@@ -37,12 +37,13 @@ pub fn Report.extend(edit self, borders: [Moment]) fails BordersError | TooLate 
   spec var filled: Int? = none
   if @summary.span() is some(span) {
     too_late = TooLate { last_border, latest: span.end }
-    edit overrun = @overrun else fail too_late
+    :known(overrun) = edit @overrun else fail too_late
     if overrun.covered > 0s {
       // The overrun is a single sum, which can't be split.
       if borders.any(border => span.start < border < span.end) { fail too_late }
       if borders.find_where(border => span.end <= border) is some(position) {
-        swap(edit added[position], edit overrun)
+        // That period has all of the overrun, so nothing is left after the new last border.
+        added[position] = replace(edit overrun, Totals.zero())
         spec filled = position
       }
     }

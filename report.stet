@@ -41,6 +41,14 @@ ReportJoinError is Shown {
   }
 }
 
+// The totals after a report's last border, which extending moves into a new period. They're only
+// unknown if an earlier version stored the report, or one that it was joined with, without them.
+type Overrun = known(Totals) | unknown
+
+fn Overrun.plus(self, other: Overrun) -> Overrun {
+  if self is :known(a) and other is :known(b) { :known(a.plus(b)) } else { :unknown }
+}
+
 // A series of samples, reduced to its summary and the totals of each period.
 pub type Report {
   // The plain summary of all the samples, including any that are outside the borders.
@@ -48,14 +56,12 @@ pub type Report {
   pub readonly borders: List<Moment>,
   // Item i is for the period from border i to border i + 1.
   totals: List<Totals>,
-  // The totals after the last border, which extending moves into a new period. They're only unknown
-  // if an earlier version stored the report, or one that it was joined with, without them.
-  overrun: Totals?,
+  overrun: Overrun,
 }
   claim are_borders(@borders) and @summary.is_cut_into(@totals, @borders)
   claim @summary.allows_overrun(
     @overrun,
-    @summary.amounts_beyond(@totals),
+    @summary.amounts_outside(@totals),
     @borders[0],
     @borders[@totals.size],
   )
@@ -70,14 +76,14 @@ pub fn Report.new(settings: Settings, take borders: List<Moment>) -> Report fail
   }
 
   claim if succeeds {
-    result.overrun is not none and every totals in result.totals { totals.is_zero() }
+    result.overrun is :known(_) and every totals in result.totals { totals.is_zero() }
   }
 
   check_borders(borders)
   summary = Summary.new(settings)
   totals = List.filled(borders.size - 1, Totals.zero())
   proof summary.empty_is_cut(totals, borders)
-  Report { summary, borders, totals, overrun: Totals.zero() }
+  Report { summary, borders, totals, overrun: :known(Totals.zero()) }
 }
 
 fn check_borders(borders: [Moment]) fails BordersError {
@@ -129,10 +135,10 @@ fn Report.add_sample(edit self, sample: Sample) fails OutOfOrder {
     if last.at < last_border {
       @summary.rules.share(edit @totals, @borders, last, sample)
       @summary.rules.add_overrun(edit @overrun, last_border, last, sample)
-    } else if edit @overrun is some(overrun) {
+    } else if edit @overrun is :known(overrun) {
       // The whole gap is after the periods, so its totals needn't be worked out again.
       proof @summary.rules.gain_is_all((old self).summary.totals, @summary.totals, last, sample)
-      proof @summary.rules.late_gap_is_all(last, sample, last_border)
+      proof @summary.rules.gap_is_all_after(last, sample, last_border)
       overrun = overrun.plus(gained)
     }
   }
@@ -268,7 +274,7 @@ fn Report.followed_by(self, later: Report, take summary: Summary) -> Report {
   proof accumulated.time_is_within(@totals, 0, 0, @totals.size)
   proof accumulated.time_is_within(later.totals, 0, 0, later.totals.size)
   var totals = List.filled_by(@totals.size, i => @totals[i].plus(later.totals[i]))
-  var overrun = if @overrun is some(a) and later.overrun is some(b) { a.plus(b) } else { none }
+  var overrun = @overrun.plus(later.overrun)
   if @summary.ends is some(ours) and later.summary.ends is some(theirs) {
     summary.rules.share(edit totals, @borders, ours.last, theirs.first)
     summary.rules.add_overrun(edit overrun, @borders[@totals.size], ours.last, theirs.first)
@@ -302,10 +308,10 @@ fn Rules.share(self, edit totals: [Totals], borders: [Moment], from: Sample, to:
 }
 
 // Adds the part of that gap that's after the last border. An unknown overrun stays unknown.
-fn Rules.add_overrun(self, edit overrun: Totals?, last_border: Moment, from: Sample, to: Sample) {
+fn Rules.add_overrun(self, edit overrun: Overrun, last_border: Moment, from: Sample, to: Sample) {
   proved require from.at <= to.at
 
-  if last_border < to.at and edit overrun is some(totals) {
+  if last_border < to.at and edit overrun is :known(totals) {
     totals = totals.plus(@totals_within(from, to, last_border, to.at))
   }
 }

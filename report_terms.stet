@@ -11,12 +11,12 @@ spec fn are_borders(borders: [Moment]) -> Bool {
 // could have the rest.
 spec fn Summary.is_cut_into(self, totals: [Totals], borders: [Moment]) -> Bool {
   totals.size == borders.size - 1
-    and @allows_outside(@amounts_beyond(totals), borders[0], borders[totals.size])
+    and @allows_outside(@amounts_outside(totals), borders[0], borders[totals.size])
     and every i, period in totals { @allows(period.amounts(), borders[i], borders[i + 1]) }
 }
 
-// What a summary has that none of these periods does.
-spec fn Summary.amounts_beyond(self, totals: [Totals]) -> Amounts {
+// What a summary has outside the borders of these periods.
+spec fn Summary.amounts_outside(self, totals: [Totals]) -> Amounts {
   @totals.amounts().minus(amounts_in(totals, 0, totals.size))
 }
 
@@ -43,15 +43,28 @@ spec fn Summary.allows_outside(self, amounts: Amounts, start: Moment, end: Momen
 // side.
 spec fn Summary.allows_overrun(
   self,
-  overrun: Totals?,
+  overrun: Overrun,
   outside: Amounts,
   start: Moment,
   end: Moment,
 ) -> Bool {
-  ends = @ends else return overrun is some(known) and known.is_zero()
-  late = overrun else return ends.first.at < start and end < ends.last.at and outside.time > 0
-  @allows(late.amounts(), end, ends.last.at)
-    and @allows(outside.minus(late.amounts()), ends.first.at, start)
+  ends = @ends else return overrun is :known(totals) and totals.is_zero()
+  if overrun is :unknown {
+    return ends.first.at < start and end < ends.last.at and outside.time > 0
+  }
+
+  @allows(overrun.amounts(), end, ends.last.at)
+    and @allows(outside.minus(overrun.amounts()), ends.first.at, start)
+}
+
+// An unknown overrun counts as nothing.
+spec fn Overrun.amounts(self) -> Amounts {
+  if self is :known(totals) { totals.amounts() } else { Amounts.zero() }
+}
+
+// What a report has before its first border. With an unknown overrun, that's all that's outside.
+spec fn Report.amounts_before(self) -> Amounts {
+  @summary.amounts_outside(@totals).minus(@overrun.amounts())
 }
 
 spec fn overlap(start: Moment, end: Moment, from: Moment, to: Moment) -> Int {
@@ -145,9 +158,9 @@ spec fn Report.grows_into(self, totals: [Totals], sample: Sample) -> Bool {
   }
 }
 
-spec fn Report.overrun_grows_into(self, overrun: Totals?, sample: Sample) -> Bool {
-  ours = @overrun else return overrun is none
-  overrun is some(grown)
+spec fn Report.overrun_grows_into(self, overrun: Overrun, sample: Sample) -> Bool {
+  :known(ours) = @overrun else return overrun is :unknown
+  overrun is :known(grown)
     and grown.amounts() == ours.amounts().plus(@summary.share_after(sample, @borders[@totals.size]))
 }
 
@@ -167,11 +180,11 @@ spec fn Report.joins_into(self, totals: [Totals], tail: Report) -> Bool {
   }
 }
 
-spec fn Report.overrun_joins_into(self, overrun: Totals?, tail: Report) -> Bool {
-  ours = @overrun else return overrun is none
-  theirs = tail.overrun else return overrun is none
+spec fn Report.overrun_joins_into(self, overrun: Overrun, tail: Report) -> Bool {
+  :known(ours) = @overrun else return overrun is :unknown
+  :known(theirs) = tail.overrun else return overrun is :unknown
   between = @summary.share_after(tail.summary.first_sample(), @borders[@totals.size])
-  overrun is some(joined)
+  overrun is :known(joined)
     and joined.amounts() == ours.amounts().plus(between).plus(theirs.amounts())
 }
 
@@ -183,7 +196,9 @@ spec fn Report.can_be_followed_by(self, further: [Moment]) -> Bool {
 }
 
 // Whether some time after the last border is covered, if that's known.
-internal spec fn Report.has_overrun(self) -> Bool? { @overrun.map(totals => totals.covered > 0s) }
+internal spec fn Report.has_overrun(self) -> Bool? {
+  if @overrun is :known(totals) { some(totals.covered > 0s) } else { none }
+}
 
 internal spec fn Report.is_too_late_for(self, further: [Moment]) -> Bool {
   ends = @summary.ends else return false
@@ -198,10 +213,10 @@ internal spec fn Report.extends(self, before: Report, further: [Moment]) -> Bool
   @summary == before.summary
     and @borders == before.borders + further
     and (every i, period in before.totals { @totals[i] == period })
-    and if before.overrun is some(whole) {
-      @overrun is some(rest) and whole.amounts() == added.plus(rest.amounts())
+    and if before.overrun is :known(whole) {
+      @overrun is :known(rest) and whole.amounts() == added.plus(rest.amounts())
     } else {
-      @overrun is none
+      @overrun is :unknown
     }
 }
 

@@ -21,12 +21,11 @@ pub Report is StandIn {
       SavedTotals.of(@totals[i]) returns _ and SavedTotals.of(@totals[i]) == period
     }
 
-    needs_overrun = @summary.straddles(@borders[0], @borders[@totals.size])
     SavedReport {
       summary: @summary.stand_in(),
       borders_us: @borders.map(border => border.micros()),
       periods: @totals.map(totals => SavedTotals.of(totals)),
-      overrun: if needs_overrun { @overrun.map(totals => SavedTotals.of(totals)) } else { none },
+      overrun: @written_overrun(),
     }
   }
 
@@ -41,17 +40,18 @@ pub Report is StandIn {
     summary = try Summary.from_stand_in(take saved.summary)
     borders = try read_borders(saved.borders_us)
     totals = try read_periods(saved.periods, summary.rules.baseline)
-    if not summary.can_be_cut_into(totals, borders) { return none }
-    proof accumulated.time_is_within(totals, 0, 0, totals.size)
-    outside = summary.totals.minus(Totals.sum_of(totals, 0, totals.size))
-    (start, end) = (borders[0], borders[totals.size])
-    overrun = if saved.overrun is some(written) {
-      some(try summary.read_overrun(written, outside, start, end))
-    } else {
-      summary.implied_overrun(outside, start, end)
-    }
-
+    outside = try summary.totals_outside(totals, borders)
+    overrun = try summary.read_overrun(saved.overrun, outside, borders[0], borders[totals.size])
     Report { summary, borders, totals, overrun }
+  }
+}
+
+fn Report.written_overrun(self) -> SavedTotals? {
+  :known(totals) = @overrun else return none
+  if @summary.straddles(@borders[0], @borders[@totals.size]) {
+    SavedTotals.of(totals)
+  } else {
+    none
   }
 }
 
@@ -102,14 +102,16 @@ fn read_periods(saved: [SavedTotals], baseline: Integer) -> List<Totals>? {
   totals
 }
 
-// Whether the periods between these borders could have these totals, and the time outside them
-// could have the rest.
-fn Summary.can_be_cut_into(self, totals: [Totals], borders: [Moment]) -> Bool {
+// Returns what's left of this summary for the time outside the borders. It's refused unless that's
+// possible, and the periods between them could have these totals.
+fn Summary.totals_outside(self, totals: [Totals], borders: [Moment]) -> Totals? {
+  proved require are_borders(borders)
   proved require every period in totals { period.amounts().is_possible(@rules.baseline.value()) }
 
-  claim result == @is_cut_into(totals, borders)
+  claim (result is not none) == @is_cut_into(totals, borders)
+  claim if result is some(outside) { outside.amounts() == @amounts_outside(totals) }
 
-  if totals.size != borders.size - 1 { return false }
+  if totals.size != borders.size - 1 { return none }
 
   var sum = Totals.zero()
   for i, period in totals {
@@ -119,42 +121,40 @@ fn Summary.can_be_cut_into(self, totals: [Totals], borders: [Moment]) -> Bool {
     invariant every j in 0..i { @allows(totals[j].amounts(), borders[j], borders[j + 1]) }
 
     proof accumulated.time_is_within(totals, 0, i + 1, totals.size)
-    if period.covered > @time_within(borders[i], borders[i + 1]) { return false }
-    if period.covered > @totals.covered - sum.covered { return false }
+    if period.covered > @time_within(borders[i], borders[i + 1]) { return none }
+    if period.covered > @totals.covered - sum.covered { return none }
     sum = sum.plus(period)
   }
 
   // Cutting loses nothing and invents nothing, so the rest belongs to the time outside the borders.
-  length = if @span() is some(span) { span.end - span.start } else { 0s }
-  time_outside = length - @time_within(borders[0], borders[totals.size])
-  @totals.minus(sum).fits_in(time_outside, @rules.baseline)
+  outside = @totals.minus(sum)
+  time = @time_before(borders[0]) + @time_after(borders[totals.size])
+  if outside.fits_in(time, @rules.baseline) { outside } else { none }
 }
 
-// Returns none unless the time after end could have these totals, and the time before start could
-// have the rest of what's outside the two.
+// A written overrun is refused unless the time after end could have it, and the time before start
+// could have the rest of what's outside the two.
 fn Summary.read_overrun(
   self,
-  saved: SavedTotals,
-  outside: Totals,
+  saved: SavedTotals?,
+  take outside: Totals,
   start: Moment,
   end: Moment,
-) -> Totals? {
+) -> Overrun? {
   proved require start < end, @allows_outside(outside.amounts(), start, end)
 
-  overrun = try saved.totals(@rules.baseline)
-  span = @span() else Span { start, end }
-  if overrun.covered > @time_within(end, span.end) { return none }
-  if not outside.minus(overrun).fits_in(@time_within(span.start, start), @rules.baseline) {
-    return none
-  }
-
-  overrun
+  written = saved else return @implied_overrun(outside, start, end)
+  totals = try written.totals(@rules.baseline)
+  if totals.covered > @time_after(end) { return none }
+  if not outside.minus(totals).fits_in(@time_before(start), @rules.baseline) { return none }
+  Overrun.known(totals)
 }
 
-// Returns how much of what's outside start and end is after end, or none if there's no telling.
-fn Summary.implied_overrun(self, take outside: Totals, start: Moment, end: Moment) -> Totals? {
-  if @straddles(start, end) and outside.covered > 0s { return none }
-  if @span() is some(span) and end < span.end { outside } else { Totals.zero() }
+// What's outside start and end belongs to the side that has samples. If both do, there's no telling
+// how it's divided.
+fn Summary.implied_overrun(self, take outside: Totals, start: Moment, end: Moment) -> Overrun {
+  if @straddles(start, end) and outside.covered > 0s { return :unknown }
+  :known(if @time_after(end) > 0s { outside } else { Totals.zero() })
 }
 
 // Whether there's a sample before start, and one after end.
@@ -166,6 +166,14 @@ fn Summary.straddles(self, start: Moment, end: Moment) -> Bool {
 fn Summary.time_within(self, start: Moment, end: Moment) -> Duration {
   span = @span() else return 0s
   max(min(end, span.end) - max(start, span.start), 0s)
+}
+
+fn Summary.time_before(self, border: Moment) -> Duration {
+  if @span() is some(span) { @time_within(span.start, border) } else { 0s }
+}
+
+fn Summary.time_after(self, border: Moment) -> Duration {
+  if @span() is some(span) { @time_within(border, span.end) } else { 0s }
 }
 
 fn SavedTotals.of(totals: Totals) -> SavedTotals {
@@ -195,7 +203,7 @@ spec fn SavedReport.describes(self, report: Report) -> Bool {
   @summary.describes(report.summary)
     and are_times_of(@borders_us, report.borders)
     and (if @overrun is some(saved) {
-      report.overrun is some(found) and saved.describes(found)
+      report.overrun is :known(found) and saved.describes(found)
     } else {
       true
     })
@@ -236,7 +244,7 @@ internal proof fn Report.reads_back(self) {
     prove totals == @totals
   }
 
-  if saved.overrun is some(written) and @overrun is some(overrun) {
+  if saved.overrun is some(written) and @overrun is :known(overrun) {
     written.reads_back(overrun, baseline)
   }
 
@@ -245,28 +253,33 @@ internal proof fn Report.reads_back(self) {
   prove found.summary == @summary
   prove found.totals == @totals
   prove found.borders == @borders
-  prove @summary.amounts_beyond(@totals) == found.summary.amounts_beyond(found.totals)
-  prove (found.overrun is none) == (@overrun is none)
+  prove @summary.amounts_outside(@totals) == found.summary.amounts_outside(found.totals)
+  prove (found.overrun is :unknown) == (@overrun is :unknown)
   if saved.overrun is none {
     @one_side_has_nothing()
     found.one_side_has_nothing()
   }
 
-  prove found.late() == @late()
-  if found.overrun is some(theirs) and @overrun is some(ours) { theirs.equals_by_amounts(ours) }
+  prove found.overrun.amounts() == @overrun.amounts()
+  if found.overrun is :known(theirs) and @overrun is :known(ours) { theirs.equals_by_amounts(ours) }
 }
 
 // Without samples on both sides of the borders, the overrun is all that's outside them, or nothing.
 proof fn Report.one_side_has_nothing(self) {
   spec end = @borders[@totals.size]
 
-  claim if @overrun is not none and not @summary.straddles(@borders[0], end) {
-    @late()
-      == if @summary.ends_after(end) { @summary.amounts_beyond(@totals) } else { Amounts.zero() }
+  claim if @overrun is :known(_) and not @summary.straddles(@borders[0], end) {
+    @overrun.amounts()
+      == if @summary.ends_after(end) { @summary.amounts_outside(@totals) } else { Amounts.zero() }
   }
 
-  if @early().time == 0 { @early().no_time_is_nothing(@summary.rules.baseline.value()) }
-  if @late().time == 0 { @late().no_time_is_nothing(@summary.rules.baseline.value()) }
+  if @amounts_before().time == 0 {
+    @amounts_before().no_time_is_nothing(@summary.rules.baseline.value())
+  }
+
+  if @overrun.amounts().time == 0 {
+    @overrun.amounts().no_time_is_nothing(@summary.rules.baseline.value())
+  }
 }
 
 proof fn SavedTotals.reads_back(self, totals: Totals, baseline: Integer) {

@@ -13,7 +13,7 @@ spec fn Report.holds_overrun(self, further: [Moment], position: Int) -> Bool {
 proof fn Report.extension_is_cut(
   self,
   totals: [Totals],
-  overrun: Totals?,
+  overrun: Overrun,
   further: [Moment],
   filled: Int?,
 ) {
@@ -26,24 +26,25 @@ proof fn Report.extension_is_cut(
   require every i in size..totals.size { filled == i - size or totals[i].is_zero() }
   require if filled is some(i) {
     @holds_overrun(further, i)
-      and @overrun == totals[size + i]
-      and overrun is some(rest)
+      and @overrun is :known(whole)
+      and whole == totals[size + i]
+      and overrun is :known(rest)
       and rest.is_zero()
   } else {
     overrun == @overrun
-      and (@late().time == 0
+      and (@overrun.amounts().time == 0
         or (@summary.ends is some(ends) and further[further.size - 1] <= ends.first.at))
   }
 
   claim are_borders(borders) and @summary.is_cut_into(totals, borders)
   claim @summary.allows_overrun(
     overrun,
-    @summary.amounts_beyond(totals),
+    @summary.amounts_outside(totals),
     borders[0],
     borders[totals.size],
   )
   claim amounts_in(totals, size, totals.size)
-    == if filled is none { Amounts.zero() } else { @late() }
+    == if filled is none { Amounts.zero() } else { @overrun.amounts() }
 
   equal_periods_add_up(totals, @totals, size)
   ranges_add_up(totals, 0, size, totals.size)
@@ -152,7 +153,7 @@ internal proof fn Report.extension_is_unique(
     }
   }
 
-  if @overrun is some(ours) and other.overrun is some(theirs) { ours.equals_by_amounts(theirs) }
+  if @overrun is :known(ours) and other.overrun is :known(theirs) { ours.equals_by_amounts(theirs) }
 }
 
 proof fn Report.new_period_is_known(self, short: Report, further: [Moment], position: Int) {
@@ -161,7 +162,7 @@ proof fn Report.new_period_is_known(self, short: Report, further: [Moment], posi
   require @extends(short, further), not short.is_too_late_for(further), 0 <= position < further.size
 
   claim @totals[size + position].amounts()
-    == if short.holds_overrun(further, position) { short.late() } else { Amounts.zero() }
+    == if short.holds_overrun(further, position) { short.overrun.amounts() } else { Amounts.zero() }
 
   at = size + position
   baseline = @summary.rules.baseline.value()
@@ -169,7 +170,7 @@ proof fn Report.new_period_is_known(self, short: Report, further: [Moment], posi
   if short.holds_overrun(further, position) {
     @uncovered_is_zero(at + 1, @totals.size)
     if position > 0 { @uncovered_is_zero(size, at) }
-    @late().no_time_is_nothing(baseline)
+    @overrun.amounts().no_time_is_nothing(baseline)
   } else {
     // Either it shares no time with the span, or nothing after the old periods is covered.
     accumulated.time_is_within(@totals, size, at, @totals.size)

@@ -5,7 +5,7 @@ proof fn Summary.empty_is_cut(self, totals: [Totals], borders: [Moment]) {
   require @ends is none, are_borders(borders), totals.size == borders.size - 1
   require every period in totals { period.is_zero() }
 
-  claim @is_cut_into(totals, borders) and @amounts_beyond(totals) == Amounts.zero()
+  claim @is_cut_into(totals, borders) and @amounts_outside(totals) == Amounts.zero()
 
   zeros_add_up(totals, 0, totals.size)
 }
@@ -21,7 +21,7 @@ proof fn zeros_add_up(totals: [Totals], first: Int, last: Int) {
 proof fn Summary.stays_cut(
   self,
   totals: [Totals],
-  overrun: Totals?,
+  overrun: Overrun,
   before: Report,
   sample: Sample,
 ) {
@@ -32,7 +32,7 @@ proof fn Summary.stays_cut(
   require before.overrun_grows_into(overrun, sample)
 
   claim @is_cut_into(totals, borders)
-  claim @allows_overrun(overrun, @amounts_beyond(totals), borders[0], borders[totals.size])
+  claim @allows_overrun(overrun, @amounts_outside(totals), borders[0], borders[totals.size])
 
   (start, end) = (borders[0], borders[totals.size])
   before.growth_adds_up(totals, sample, 0, totals.size)
@@ -40,27 +40,28 @@ proof fn Summary.stays_cut(
     @rules.gain_is_all(before.summary.totals, @totals, ends.last, sample)
   }
 
-  before.summary.sides_grow(sample, before.early(), before.late(), start, end)
+  before.summary.sides_grow(sample, before.amounts_before(), before.overrun.amounts(), start, end)
   prove every i, period in totals { @allows(period.amounts(), borders[i], borders[i + 1]) } by {
     before.summary.share_is_possible(sample, before.totals[i].amounts(), borders[i], borders[i + 1])
   }
 }
 
-proof fn Summary.join_is_cut(self, totals: [Totals], overrun: Totals?, head: Report, tail: Report) {
+proof fn Summary.join_is_cut(self, totals: [Totals], overrun: Overrun, head: Report, tail: Report) {
   spec borders = head.borders
 
   require borders == tail.borders, @is_sequence_of(head.summary, tail.summary)
   require head.joins_into(totals, tail), head.overrun_joins_into(overrun, tail)
 
   claim @is_cut_into(totals, borders)
-  claim @allows_overrun(overrun, @amounts_beyond(totals), borders[0], borders[totals.size])
+  claim @allows_overrun(overrun, @amounts_outside(totals), borders[0], borders[totals.size])
 
   next = tail.summary.first_sample()
-  (early, late) = (head.early().plus(tail.early()), head.late().plus(tail.late()))
+  before = head.amounts_before().plus(tail.amounts_before())
+  after = head.overrun.amounts().plus(tail.overrun.amounts())
   head.join_adds_up(totals, tail, totals.size)
-  head.early().sum_is_possible(tail.early(), @rules.baseline.value())
-  head.late().sum_is_possible(tail.late(), @rules.baseline.value())
-  head.summary.sides_grow(next, early, late, borders[0], borders[totals.size])
+  head.amounts_before().sum_is_possible(tail.amounts_before(), @rules.baseline.value())
+  head.overrun.amounts().sum_is_possible(tail.overrun.amounts(), @rules.baseline.value())
+  head.summary.sides_grow(next, before, after, borders[0], borders[totals.size])
   prove every i, period in totals { @allows(period.amounts(), borders[i], borders[i + 1]) } by {
     earlier = head.totals[i].amounts()
     head.summary.share_is_possible(next, earlier, borders[i], borders[i + 1])
@@ -108,18 +109,11 @@ proof fn Rules.gain_is_all(self, before: Totals, after: Totals, from: Sample, to
 }
 
 // A gap that starts at or after a border lies wholly after it.
-proof fn Rules.late_gap_is_all(self, from: Sample, to: Sample, border: Moment) {
+proof fn Rules.gap_is_all_after(self, from: Sample, to: Sample, border: Moment) {
   require border <= from.at <= to.at
 
   claim @all_of(from, to)
     == if border < to.at { @share_of(from, to, border, to.at) } else { Amounts.zero() }
-}
-
-// What a report has on each side of its periods. With an unknown overrun, it all counts as early.
-spec fn Report.early(self) -> Amounts { @summary.amounts_beyond(@totals).minus(@late()) }
-
-spec fn Report.late(self) -> Amounts {
-  if @overrun is some(overrun) { overrun.amounts() } else { Amounts.zero() }
 }
 
 // The next gap is what's before two times, what's between them and what's after them. The amounts
@@ -127,33 +121,35 @@ spec fn Report.late(self) -> Amounts {
 proof fn Summary.sides_grow(
   self,
   next: Sample?,
-  early: Amounts,
-  late: Amounts,
+  before: Amounts,
+  after: Amounts,
   start: Moment,
   end: Moment,
 ) {
   spec baseline = @rules.baseline.value()
   spec from = if @ends is some(ends) { min(ends.last.at, start) } else { start }
-  spec before = @next_share(next, from, start)
-  spec after = @share_after(next, end)
+  spec gain_before = @next_share(next, from, start)
+  spec gain_after = @share_after(next, end)
 
-  require start <= end, early.is_possible(baseline), late.is_possible(baseline)
+  require start <= end, before.is_possible(baseline), after.is_possible(baseline)
   require if next is some(sample) {
     not @ends_after(sample.at) and fixed.is_in_range(sample.level.value())
   }
 
   claim if @ends is some(ends) and next is some(sample) {
-    before.plus(@next_share(next, start, end)).plus(after) == @rules.all_of(ends.last, sample)
+    gain_before.plus(@next_share(next, start, end)).plus(gain_after)
+      == @rules.all_of(ends.last, sample)
   }
 
-  claim early.plus(before).is_possible(baseline) and late.plus(after).is_possible(baseline)
-  claim early.plus(before).plus(late.plus(after)).is_possible(baseline)
+  claim before.plus(gain_before).is_possible(baseline)
+    and after.plus(gain_after).is_possible(baseline)
+  claim before.plus(gain_before).plus(after.plus(gain_after)).is_possible(baseline)
 
-  @share_is_possible(next, early, from, start)
+  @share_is_possible(next, before, from, start)
 
-  // The late side only gets a share if the gap runs past the end.
-  if next is some(sample) and end < sample.at { @share_is_possible(next, late, end, sample.at) }
-  early.plus(before).sum_is_possible(late.plus(after), baseline)
+  // The time after the end only gets a share if the gap runs past it.
+  if next is some(sample) and end < sample.at { @share_is_possible(next, after, end, sample.at) }
+  before.plus(gain_before).sum_is_possible(after.plus(gain_after), baseline)
 }
 
 proof fn Summary.shares_add_up(self, next: Sample?, start: Moment, middle: Moment, end: Moment) {

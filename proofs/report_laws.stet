@@ -81,7 +81,7 @@ internal proof fn Report.enclosing_range_is_all(self, start: Moment, end: Moment
   ranges_add_up(@totals, 0, last, @totals.size)
 
   // No time is left for outside the borders, so no area is either.
-  @summary.amounts_beyond(@totals).no_time_is_nothing(@summary.rules.baseline.value())
+  @summary.amounts_outside(@totals).no_time_is_nothing(@summary.rules.baseline.value())
 }
 
 proof fn ranges_add_up(totals: [Totals], first: Int, middle: Int, last: Int) {
@@ -159,7 +159,7 @@ internal proof fn Report.sequence_is_unique(self, other: Report, head: Report, t
     period.equals_by_amounts(other.totals[i])
   }
 
-  if @overrun is some(ours) and other.overrun is some(theirs) { ours.equals_by_amounts(theirs) }
+  if @overrun is :known(ours) and other.overrun is :known(theirs) { ours.equals_by_amounts(theirs) }
 }
 
 internal proof fn Report.stays_between(

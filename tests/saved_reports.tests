@@ -271,7 +271,7 @@ test "a period is read exactly if it's possible, and leaves what's possible for 
   if each(true, false) { saved.overrun = none }
 
   // At that level, both doubled areas equal the covered time.
-  late = saved.overrun?.covered_us else 0
+  overrun = saved.overrun?.covered_us else 0
   whole = saved.summary.covered_us
   inside = [2, 3].count(at => first <= at < last)
   room = if saved.overrun is none { last - first - inside } else { 2 - first }
@@ -280,7 +280,7 @@ test "a period is read exactly if it's possible, and leaves what's possible for 
       for above in -1..=whole + 1 {
         saved.periods[0] = totals_of(covered, area, above)
         fits_inside = is_possible(covered, area, above) and covered <= inside
-        rest = whole - late
+        rest = whole - overrun
         fits_outside =
           is_possible(rest - covered, rest - area, rest - above) and rest - covered <= room
         expect is_read(saved) == (fits_inside and fits_outside)
