@@ -138,7 +138,7 @@ pub fn Summary.add(edit self, at: Moment, level: F64) fails OutOfOrder | NotFini
   claim if succeeds and fixed.from_float(level) is some(units) { @continues(old self, at, units) }
 
   exact = fixed.from_float(level) else fail NotFinite { at }
-  _ = @add_sample(Sample { at, level: exact })
+  @add_sample(Sample { at, level: exact })
 }
 
 // The same as add, for an Int. It's exact even where an F64 couldn't hold the number.
@@ -148,26 +148,48 @@ pub fn Summary.add_int(edit self, at: Moment, level: Int) fails OutOfOrder {
   claim if fails OutOfOrder(refusal) { @explains(refusal, at) }
   claim if fails { self == old self } else { @continues(old self, at, fixed.from_int(level)) }
 
-  _ = @add_sample(Sample { at, level: fixed.from_int(level) })
+  @add_sample(Sample { at, level: fixed.from_int(level) })
 }
 
-// Returns what the sample added to the totals.
-fn Summary.add_sample(edit self, take sample: Sample) -> Totals fails OutOfOrder {
+fn Summary.add_sample(edit self, take sample: Sample) fails OutOfOrder {
   proved require fixed.is_in_range(sample.level.value())
+
+  @check_order(sample.at)
+  gain = @gain_from(sample)
+  @advance(sample, gain)
+}
+
+fn Summary.check_order(self, at: Moment) fails OutOfOrder {
+  if @ends is some(ends) and at < ends.last.at { fail OutOfOrder { at, latest: ends.last.at } }
+}
+
+// Returns what a next sample would add to the totals. That's the costly part of adding or joining,
+// so it's a step of its own, whose answer a report uses for its periods too.
+fn Summary.gain_from(self, next: Sample) -> Totals {
+  proved require not @ends_after(next.at), fixed.is_in_range(next.level.value())
+
+  claim @would_gain(result, next)
+
+  ends = @ends else return Totals.zero()
+  @rules.totals_between(ends.last, next)
+}
+
+fn Summary.advance(edit self, take sample: Sample, gain: Totals) {
+  proved require not @ends_after(sample.at), fixed.is_in_range(sample.level.value())
+  proved require @would_gain(gain, sample)
+
+  claim @continues(old self, (old sample).at, (old sample).level)
 
   edit ends = @ends else {
     @ends = Ends { first: sample, last: sample }
-    return Totals.zero()
+    return
   }
 
-  if sample.at < ends.last.at { fail OutOfOrder { at: sample.at, latest: ends.last.at } }
-  between = @rules.totals_between(ends.last, sample)
-  @totals = @totals.plus(between)
+  @totals = @totals.plus(gain)
 
   // The prover finds this by itself, but only by a long search.
-  proof @totals.sum_keeps_limits(old @totals, between, Totals.zero(), @rules.baseline.value())
+  proof @totals.sum_keeps_limits(old @totals, gain, Totals.zero(), @rules.baseline.value())
   ends.last = sample
-  between
 }
 
 // Returns the totals with the last level held until `now`, or just the totals so far if that would
@@ -205,16 +227,35 @@ pub fn Summary.join(self, other: Summary) -> Summary fails JoinError {
   }
 
   if @rules != other.rules { fail :different_settings }
-  ours = @ends else return other
-  theirs = other.ends else return self
+  is_first = @goes_before(other)
+  head = if is_first { self } else { other }
+  tail = if is_first { other } else { self }
+  theirs = tail.ends else return head
+  head.followed_by(tail, head.gain_from(theirs.first))
+}
 
-  (earlier, later) = if ours.last.at <= theirs.first.at { (ours, theirs) } else { (theirs, ours) }
-  if earlier.last.at > later.first.at { fail :overlap(ours.span(), theirs.span()) }
+// Returns whether a join takes this one's samples first, and fails if neither can go first.
+fn Summary.goes_before(self, other: Summary) -> Bool fails JoinError {
+  ours = @ends else return true
+  theirs = other.ends else return true
+  if ours.last.at <= theirs.first.at { return true }
+  if theirs.last.at <= ours.first.at { return false }
+  fail :overlap(ours.span(), theirs.span())
+}
 
-  between = @rules.totals_between(earlier.last, later.first)
-  totals = @totals.plus(between).plus(other.totals)
-  proof totals.sum_keeps_limits(@totals, between, other.totals, @rules.baseline.value())
-  Summary { ..self, ends: Ends { first: earlier.first, last: later.last }, totals }
+// Returns the summary of this one's samples and then a later one's, given what the first of those
+// would add to this one.
+fn Summary.followed_by(self, later: Summary, gain: Totals) -> Summary {
+  proved require @has_same_settings(later), @precedes(later)
+  proved require later.ends is some(ends) and @would_gain(gain, ends.first)
+
+  claim result.is_sequence_of(self, later)
+
+  ours = @ends else return later
+  theirs = later.ends else never
+  totals = @totals.plus(gain).plus(later.totals)
+  proof totals.sum_keeps_limits(@totals, gain, later.totals, @rules.baseline.value())
+  Summary { ..self, ends: Ends { first: ours.first, last: theirs.last }, totals }
 }
 
 fn Rules.totals_between(self, from: Sample, to: Sample) -> Totals {
@@ -280,6 +321,14 @@ spec fn Summary.overlaps(self, other: Summary) -> Bool {
     and other.ends_after(ours.first.at)
     and other.ends is some(theirs)
     and @ends_after(theirs.first.at)
+}
+
+// Whether these are the totals of the gap from the latest sample to a next one.
+spec fn Summary.would_gain(self, gain: Totals, next: Sample) -> Bool {
+  ends = @ends else return gain.is_zero()
+  @rules.accumulates(Totals.zero(), gain, ends.last, next)
+    and gain.amounts() == @rules.all_of(ends.last, next)
+    and gain.amounts().is_possible(@rules.baseline.value())
 }
 
 // Whether this is the summary `before`, with one more sample.

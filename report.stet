@@ -128,21 +128,10 @@ fn Report.add_sample(edit self, sample: Sample) fails OutOfOrder {
   claim if fails OutOfOrder(refusal) { @summary.explains(refusal, sample.at) }
   claim if fails { self == old self } else { @continues(old self, sample.at, sample.level) }
 
-  previous = @summary.ends.map(ends => ends.last)
-  gained = @summary.add_sample(sample)
-  if previous is some(last) and @borders[0] < sample.at {
-    last_border = @borders[@totals.size]
-    if last.at < last_border {
-      @summary.rules.share(edit @totals, @borders, last, sample)
-      @summary.rules.add_overrun(edit @overrun, last_border, last, sample)
-    } else if edit @overrun is :known(overrun) {
-      // The whole gap is after the periods, so its totals needn't be worked out again.
-      proof @summary.rules.gain_is_all((old self).summary.totals, @summary.totals, last, sample)
-      proof @summary.rules.gap_is_all_after(last, sample, last_border)
-      overrun = overrun.plus(gained)
-    }
-  }
-
+  @summary.check_order(sample.at)
+  gain = @summary.gain_from(sample)
+  @summary.share_gain(gain, sample, @borders, edit @totals, edit @overrun)
+  @summary.advance(sample, gain)
   proof @summary.stays_cut(@totals, @overrun, old self, sample)
 }
 
@@ -251,68 +240,97 @@ pub fn Report.join(self, other: Report) -> Report fails ReportJoinError {
 
   if @summary.rules != other.summary.rules { fail :different_settings }
   if @borders != other.borders { fail :different_borders }
-  summary = @summary.join(other.summary) catch e {
+  is_first = @summary.goes_before(other.summary) catch e {
     :overlap(ours, theirs) = e else never
     fail :overlap(ours, theirs)
   }
 
-  if @summary.ends is some(ours)
-      and other.summary.ends is some(theirs)
-      and ours.last.at > theirs.first.at {
-    return other.followed_by(self, summary)
-  }
-
-  @followed_by(other, summary)
+  if is_first { @followed_by(other) } else { other.followed_by(self) }
 }
 
-// Returns the report of this one's samples and then those of a later one, given their summary.
-fn Report.followed_by(self, later: Report, take summary: Summary) -> Report {
-  proved require @borders == later.borders, summary.is_sequence_of(@summary, later.summary)
+// Returns the report of this one's samples and then those of a later one.
+fn Report.followed_by(self, later: Report) -> Report {
+  proved require @borders == later.borders
+  proved require @summary.has_same_settings(later.summary), @summary.precedes(later.summary)
 
   claim result.is_sequence_of(self, later)
+
+  theirs = later.summary.ends else {
+    proof @empty_tail_adds_nothing(later)
+    return self
+  }
 
   proof accumulated.time_is_within(@totals, 0, 0, @totals.size)
   proof accumulated.time_is_within(later.totals, 0, 0, later.totals.size)
   var totals = List.filled_by(@totals.size, i => @totals[i].plus(later.totals[i]))
   var overrun = @overrun.plus(later.overrun)
-  if @summary.ends is some(ours) and later.summary.ends is some(theirs) {
-    summary.rules.share(edit totals, @borders, ours.last, theirs.first)
-    summary.rules.add_overrun(edit overrun, @borders[@totals.size], ours.last, theirs.first)
-  }
-
+  gain = @summary.gain_from(theirs.first)
+  @summary.share_gain(gain, theirs.first, @borders, edit totals, edit overrun)
+  summary = @summary.followed_by(later.summary, gain)
   proof summary.join_is_cut(totals, overrun, self, later)
   Report { summary, borders: @borders, totals, overrun }
 }
 
-// Adds the gap between two consecutive samples to the periods that it touches, and visits no
-// others.
-fn Rules.share(self, edit totals: [Totals], borders: [Moment], from: Sample, to: Sample) {
-  proved require from.at <= to.at, are_borders(borders), totals.size == borders.size - 1
+// Shares what a next sample would add among the periods and the overrun. It visits only those that
+// the gap touches, and an unknown overrun stays unknown.
+fn Summary.share_gain(
+  self,
+  gain: Totals,
+  next: Sample,
+  borders: [Moment],
+  edit totals: [Totals],
+  edit overrun: Overrun,
+) {
+  proved require not @ends_after(next.at), @would_gain(gain, next)
+  proved require are_borders(borders), totals.size == borders.size - 1
 
   // A sum of Durations would be clamped beyond this.
   proved require every period in totals {
-    0 <= period.covered.micros() <= (1 << 60) - (to.at - from.at).micros()
+    0 <= period.covered.micros() <= (1 << 60) - gain.covered.micros()
   }
+
+  proved require 0 <= overrun.amounts().time <= (1 << 60) - gain.covered.micros()
 
   claim totals.size == borders.size - 1
   claim every i, period in totals {
     period.amounts()
-      == (old totals)[i].amounts().plus(@share_of(from, to, borders[i], borders[i + 1]))
+      == (old totals)[i].amounts().plus(@next_share(next, borders[i], borders[i + 1]))
   }
 
-  first = borders[1..].partition_point(end => end <= from.at)
+  claim (old overrun).grows_into(overrun, @share_after(next, borders[totals.size]))
+
+  ends = @ends else return
+  first = borders[1..].partition_point(end => end <= ends.last.at)
   for i in first..totals.size {
-    if borders[i] >= to.at { break }
-    totals[i] = totals[i].plus(@totals_within(from, to, borders[i], borders[i + 1]))
+    if borders[i] >= next.at { break }
+    @add_share(edit totals[i], gain, next, borders[i], borders[i + 1])
+  }
+
+  last_border = borders[totals.size]
+  if last_border < next.at and edit overrun is :known(after) {
+    @add_share(edit after, gain, next, last_border, next.at)
   }
 }
 
-// Adds the part of that gap that's after the last border. An unknown overrun stays unknown.
-fn Rules.add_overrun(self, edit overrun: Overrun, last_border: Moment, from: Sample, to: Sample) {
-  proved require from.at <= to.at
+// Adds as much of that gain as lies from start to end, which is all of it unless they cut the gap.
+fn Summary.add_share(
+  self,
+  edit totals: Totals,
+  gain: Totals,
+  next: Sample,
+  start: Moment,
+  end: Moment,
+) {
+  proved require not @ends_after(next.at), @would_gain(gain, next), start <= end
+  proved require 0 <= totals.covered.micros() <= (1 << 60) - gain.covered.micros()
 
-  if last_border < to.at and edit overrun is :known(totals) {
-    totals = totals.plus(@totals_within(from, to, last_border, to.at))
+  claim totals.amounts() == (old totals).amounts().plus(@next_share(next, start, end))
+
+  ends = @ends else return
+  totals = if start <= ends.last.at and next.at <= end {
+    totals.plus(gain)
+  } else {
+    totals.plus(@rules.totals_within(ends.last, next, start, end))
   }
 }
 

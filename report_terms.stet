@@ -62,6 +62,12 @@ spec fn Overrun.amounts(self) -> Amounts {
   if self is :known(totals) { totals.amounts() } else { Amounts.zero() }
 }
 
+// Whether the other is this overrun with more added, or both are unknown.
+spec fn Overrun.grows_into(self, other: Overrun, added: Amounts) -> Bool {
+  if self is :unknown { return other is :unknown }
+  other is :known(_) and other.amounts() == @amounts().plus(added)
+}
+
 // What a report has before its first border. With an unknown overrun, that's all that's outside.
 spec fn Report.amounts_before(self) -> Amounts {
   @summary.amounts_outside(@totals).minus(@overrun.amounts())
@@ -159,9 +165,7 @@ spec fn Report.grows_into(self, totals: [Totals], sample: Sample) -> Bool {
 }
 
 spec fn Report.overrun_grows_into(self, overrun: Overrun, sample: Sample) -> Bool {
-  :known(ours) = @overrun else return overrun is :unknown
-  overrun is :known(grown)
-    and grown.amounts() == ours.amounts().plus(@summary.share_after(sample, @borders[@totals.size]))
+  @overrun.grows_into(overrun, @summary.share_after(sample, @borders[@totals.size]))
 }
 
 // Whether this reports on the samples of head, followed by those of tail.

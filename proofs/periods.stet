@@ -108,14 +108,6 @@ proof fn Rules.gain_is_all(self, before: Totals, after: Totals, from: Sample, to
   line.whole_is_exact(gain.above, @baseline.value())
 }
 
-// A gap that starts at or after a border lies wholly after it.
-proof fn Rules.gap_is_all_after(self, from: Sample, to: Sample, border: Moment) {
-  require border <= from.at <= to.at
-
-  claim @all_of(from, to)
-    == if border < to.at { @share_of(from, to, border, to.at) } else { Amounts.zero() }
-}
-
 // The next gap is what's before two times, what's between them and what's after them. The amounts
 // on each side stay possible when they get their share.
 proof fn Summary.sides_grow(
