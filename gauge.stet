@@ -82,19 +82,14 @@ pub type Summary { rules: Rules, ends: Ends?, pub readonly totals: Totals }
 
   claim if @rules.max_silence == 0s { @totals.covered == 0s }
 
-  // A dip never takes away from the area above the baseline.
-  claim @totals.doubled_area_above.value() >= 0
-  claim @totals.doubled_area_above.value()
-    >= @totals.doubled_area.value() - 2 * @rules.baseline.value() * @totals.covered.micros()
+  // Finite levels could have made its totals, and a dip has taken nothing from the area above.
+  claim @totals.amounts().is_possible(@rules.baseline.value())
 
-  // Nothing in it is larger than finite levels could have made it.
+  // Its baseline and levels are finite.
   claim fixed.is_float(@rules.baseline.value()) and fixed.is_in_range(@rules.baseline.value())
   claim if @ends is some(ends) {
     fixed.is_in_range(ends.first.level.value()) and fixed.is_in_range(ends.last.level.value())
   }
-
-  claim @totals.is_in_range()
-  claim @totals.is_possible_above(@rules.baseline.value())
 
 pub Summary is Equal
 
@@ -185,10 +180,8 @@ fn Summary.advance(edit self, take sample: Sample, gain: Totals) {
     return
   }
 
+  proof @totals.amounts().sum_is_possible(gain.amounts(), @rules.baseline.value())
   @totals = @totals.plus(gain)
-
-  // The prover finds this by itself, but only by a long search.
-  proof @totals.sum_keeps_limits(old @totals, gain, Totals.zero(), @rules.baseline.value())
   ends.last = sample
 }
 
@@ -254,7 +247,9 @@ fn Summary.followed_by(self, later: Summary, gain: Totals) -> Summary {
   ours = @ends else return later
   theirs = later.ends else never
   totals = @totals.plus(gain).plus(later.totals)
-  proof totals.sum_keeps_limits(@totals, gain, later.totals, @rules.baseline.value())
+  spec baseline = @rules.baseline.value()
+  proof @totals.amounts().sum_is_possible(gain.amounts(), baseline)
+  proof @totals.amounts().plus(gain.amounts()).sum_is_possible(later.totals.amounts(), baseline)
   Summary { ..self, ends: Ends { first: ours.first, last: theirs.last }, totals }
 }
 
@@ -263,19 +258,16 @@ fn Rules.totals_between(self, from: Sample, to: Sample) -> Totals {
 
   claim @accumulates(Totals.zero(), result, from, to)
   claim result.amounts() == @all_of(from, to) by { @gain_is_all(Totals.zero(), result, from, to) }
-  claim result.doubled_area_above.value()
-    >= result.doubled_area.value() - 2 * @baseline.value() * result.covered.micros()
-
   claim if fixed.is_in_range(@baseline.value())
       and fixed.is_in_range(from.level.value())
       and fixed.is_in_range(to.level.value()) {
-    result.is_in_range() and result.is_possible_above(@baseline.value())
+    result.amounts().is_possible(@baseline.value())
+  } by {
+    @line_between(from, to).piece_is_possible(0, cut_at(to.at, from, to), @baseline.value())
   }
 
   segment = @segment_between(from, to) else return Totals.zero()
-  totals = Totals.of_segment(segment, @baseline)
-  proof totals.line_is_possible(segment.from.value(), segment.to.value(), @baseline.value())
-  totals
+  Totals.of_segment(segment, @baseline)
 }
 
 // Returns the line from one sample to the next, or none if the gap is too long to be covered.
@@ -310,8 +302,7 @@ internal spec fn Summary.precedes(self, other: Summary) -> Bool {
 
 // Whether the latest level, and the mean of those so far, are between these numbers of units.
 internal spec fn Summary.is_between(self, low: Int, high: Int) -> Bool {
-  time = 2 * @totals.covered.micros()
-  low * time <= @totals.doubled_area.value() <= high * time
+  @totals.amounts().is_between(low, high)
     and if @ends is some(ends) { low <= ends.last.level.value() <= high } else { true }
 }
 
@@ -348,8 +339,8 @@ spec fn Summary.continues(self, before: Summary, at: Moment, level: Integer) -> 
 // Whether this summarizes the samples of head, followed by those of tail.
 internal spec fn Summary.is_sequence_of(self, head: Summary, tail: Summary) -> Bool {
   if @rules != head.rules or @rules != tail.rules or not head.precedes(tail) { return false }
-  earlier = head.ends else return @ends == tail.ends and @totals.has_same_values(tail.totals)
-  later = tail.ends else return @ends == head.ends and @totals.has_same_values(head.totals)
+  earlier = head.ends else return @ends == tail.ends and @totals.amounts() == tail.totals.amounts()
+  later = tail.ends else return @ends == head.ends and @totals.amounts() == head.totals.amounts()
   between = @rules.all_of(earlier.last, later.first)
   @ends == Ends { first: earlier.first, last: later.last }
     and @totals.amounts() == head.totals.amounts().plus(between).plus(tail.totals.amounts())
@@ -360,8 +351,7 @@ internal proof fn Summary.sequence_is_unique(self, other: Summary, head: Summary
 
   claim self == other
 
-  @totals.doubled_area.equals_by_value(other.totals.doubled_area)
-  @totals.doubled_area_above.equals_by_value(other.totals.doubled_area_above)
+  @totals.equals_by_amounts(other.totals)
 }
 
 // Whether the totals grew by just what lies between two consecutive samples.

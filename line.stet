@@ -23,12 +23,15 @@ pub spec fn Amounts.is_between(self, low: Int, high: Int) -> Bool {
   2 * low * @time <= @area <= 2 * high * @time
 }
 
-// Whether finite levels could give these, by the limits that a summary's totals keep to.
+// Whether finite levels could give these. Every set of totals keeps to these limits.
 pub spec fn Amounts.is_possible(self, baseline: Int) -> Bool {
   opaque
 
   claim if result { @time >= 0 and @above >= 0 }
+  claim if result and fixed.is_in_range(baseline) { fixed.is_quotient_in_range(@above, 4 * @time) }
 
+  // There's least above the baseline if the level is steady, and most if it's only ever the highest
+  // F64 or the lowest.
   largest = fixed.largest()
   @time >= 0
     and @is_between(-largest, largest)

@@ -132,8 +132,7 @@ pub fn repeating_a_level_changes_nothing(
 
   record(edit quiet, next) catch _ { return true }
   record(edit busy, next)
-  proof busy.totals.doubled_area.equals_by_value(quiet.totals.doubled_area)
-  proof busy.totals.doubled_area_above.equals_by_value(quiet.totals.doubled_area_above)
+  proof busy.totals.equals_by_amounts(quiet.totals)
   busy == quiet
 }
 

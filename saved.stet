@@ -117,8 +117,5 @@ internal proof fn Summary.reads_back(self) {
   Summary.new(@settings()).rules.baseline.equals_by_value(@rules.baseline)
   prove fixed.from_text(saved.doubled_area) == @totals.doubled_area
   prove fixed.from_text(saved.doubled_area_above) == @totals.doubled_area_above
-  if @ends is none {
-    @totals.doubled_area.equals_by_value(Integer.from_int(0))
-    @totals.doubled_area_above.equals_by_value(Integer.from_int(0))
-  }
+  if @ends is none { @totals.equals_by_amounts(Totals.zero()) }
 }

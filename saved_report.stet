@@ -288,7 +288,6 @@ proof fn SavedTotals.reads_back(self, totals: Totals, baseline: Integer) {
 
   claim if @totals(baseline) returns found { found == totals }
 
-  totals.possible_amounts_are_in_range(baseline.value())
   if @totals(baseline) returns _ {
     prove fixed.from_text(@doubled_area) == totals.doubled_area
     prove fixed.from_text(@doubled_area_above) == totals.doubled_area_above

@@ -63,15 +63,8 @@ internal fn Totals.checked(
   spec totals = old Totals { covered, doubled_area, doubled_area_above }
 
   claim if result is some(checked) { checked == totals }
-  claim (result is not none)
-    == (covered >= 0s
-      and totals.is_in_range()
-      and totals.is_possible_above(baseline.value())
-      and totals.doubled_area_above.value() >= 0
-      and totals.doubled_area_above.value()
-        >= totals.doubled_area.value() - 2 * baseline.value() * covered.micros())
+  claim (result is not none) == totals.amounts().is_possible(baseline.value())
 
-  proof totals.possible_is_in_range(baseline.value())
   doubled_time = 2 * covered.micros()
   if covered < 0s or not fixed.fits(doubled_area, doubled_time) { return none }
 
@@ -93,7 +86,6 @@ internal fn Totals.fits_in(self, time: Duration, baseline: Integer) -> Bool {
 
   claim result == (@covered <= time and @amounts().is_possible(baseline.value()))
 
-  proof @possible_is_in_range(baseline.value())
   @covered <= time
     and Totals.checked(@covered, @doubled_area, @doubled_area_above, baseline) is not none
 }
@@ -214,68 +206,11 @@ internal spec fn Totals.amounts(self) -> Amounts {
   }
 }
 
-internal spec fn Totals.is_zero(self) -> Bool {
-  @covered == 0s and @doubled_area.value() == 0 and @doubled_area_above.value() == 0
-}
-
-internal spec fn Totals.is_in_range(self) -> Bool {
-  fixed.is_quotient_in_range(@doubled_area.value(), 2 * @covered.micros())
-    and fixed.is_quotient_in_range(@doubled_area_above.value(), 4 * @covered.micros())
-}
-
-// Of all the levels with a given whole area, the most is above the baseline if they're only ever
-// the highest F64 or the lowest. Whether these totals have no more above it than that.
-internal spec fn Totals.is_possible_above(self, baseline: Int) -> Bool {
-  area_above_lowest = @doubled_area.value() + 2 * fixed.largest() * @covered.micros()
-  2 * fixed.largest() * @doubled_area_above.value()
-    <= (fixed.largest() - baseline) * area_above_lowest
-}
-
-internal spec fn Totals.has_same_values(self, other: Totals) -> Bool {
-  @covered == other.covered
-    and @doubled_area.value() == other.doubled_area.value()
-    and @doubled_area_above.value() == other.doubled_area_above.value()
-}
-
-internal proof fn Totals.line_is_possible(self, from: Int, to: Int, baseline: Int) {
-  spec length = @covered.micros()
-  spec heights = max(from - baseline, 0) + max(to - baseline, 0)
-
-  require length >= 0, @doubled_area.value() == (from + to) * length
-  require @doubled_area_above.value() <= heights * length
-
-  claim if fixed.is_in_range(baseline) and fixed.is_in_range(from) and fixed.is_in_range(to) {
-    @is_possible_above(baseline)
-  }
-}
-
-proof fn Totals.possible_is_in_range(self, baseline: Int) {
-  spec is_possible = @is_possible_above(baseline)
-    and fixed.is_quotient_in_range(@doubled_area.value(), 2 * @covered.micros())
-
-  require fixed.is_in_range(baseline)
-
-  claim if is_possible and @doubled_area_above.value() >= 0 { @is_in_range() }
-}
+internal spec fn Totals.is_zero(self) -> Bool { @amounts() == Amounts.zero() }
 
 internal proof fn Totals.equals_by_amounts(self, other: Totals) {
   claim (self == other) == (@amounts() == other.amounts())
 
   @doubled_area.equals_by_value(other.doubled_area)
   @doubled_area_above.equals_by_value(other.doubled_area_above)
-}
-
-internal proof fn Totals.sum_keeps_limits(self, a: Totals, b: Totals, c: Totals, baseline: Int) {
-  require @amounts() == a.amounts().plus(b.amounts()).plus(c.amounts())
-  require a.is_in_range(), b.is_in_range(), c.is_in_range()
-  require a.is_possible_above(baseline), b.is_possible_above(baseline)
-  require c.is_possible_above(baseline)
-
-  claim @is_in_range() and @is_possible_above(baseline)
-}
-
-internal proof fn Totals.possible_amounts_are_in_range(self, baseline: Int) {
-  require fixed.is_in_range(baseline), @amounts().is_possible(baseline)
-
-  claim @is_in_range()
 }
