@@ -1,4 +1,4 @@
-// How a summary is written as JSON or bytes, so that it can be joined later or elsewhere.
+// How a summary and any totals are written as JSON or bytes, to be joined later or elsewhere.
 //
 // Levels and areas are exact text, since many readers of JSON would round them as numbers.
 part of gauge
@@ -9,6 +9,7 @@ pub data SavedSummary is Json, Bytes {
   baseline: Baseline,
   first: SavedSample?,
   last: SavedSample?,
+  // The fields of a SavedTotals. Stored summaries have them here, and not in a record of their own.
   covered_us: Int,
   doubled_area: Text,
   doubled_area_above: Text,
@@ -16,20 +17,23 @@ pub data SavedSummary is Json, Bytes {
 
 pub data SavedSample { at_us: Int, level: Text }
 
+pub data SavedTotals { covered_us: Int, doubled_area: Text, doubled_area_above: Text }
+
 pub Summary is StandIn {
   fn stand_in(self) -> SavedSummary {
     claim terminates
 
     settings = @settings()
+    SavedTotals { covered_us, doubled_area, doubled_area_above } = SavedTotals.of(@totals)
     SavedSummary {
       shape: settings.shape,
       max_silence_us: settings.max_silence.map(limit => limit.micros()),
       baseline: settings.baseline,
       first: @ends.map(ends => ends.first.saved()),
       last: @ends.map(ends => ends.last.saved()),
-      covered_us: @totals.covered.micros(),
-      doubled_area: fixed.to_text(@totals.doubled_area),
-      doubled_area_above: fixed.to_text(@totals.doubled_area_above),
+      covered_us,
+      doubled_area,
+      doubled_area_above,
     }
   }
 
@@ -42,13 +46,13 @@ pub Summary is StandIn {
     claim if result is some(summary) { (old saved).describes(summary) }
 
     empty = Summary.new(try saved.settings())
-    totals = try Totals.checked(
-      try Duration.checked_from_micros(saved.covered_us),
-      try fixed.from_text(saved.doubled_area),
-      try fixed.from_text(saved.doubled_area_above),
-      empty.rules.baseline,
-    )
+    written = SavedTotals {
+      covered_us: saved.covered_us,
+      doubled_area: take saved.doubled_area,
+      doubled_area_above: take saved.doubled_area_above,
+    }
 
+    totals = try written.totals(empty.rules.baseline)
     if saved.first is none and saved.last is none and totals.covered == 0s { return empty }
 
     first = try (try saved.first).sample()
@@ -83,13 +87,42 @@ fn SavedSample.sample(self) -> Sample? {
   Sample { at: try Moment.checked_from_micros(@at_us), level }
 }
 
+fn SavedTotals.of(totals: Totals) -> SavedTotals {
+  SavedTotals {
+    covered_us: totals.covered.micros(),
+    doubled_area: fixed.to_text(totals.doubled_area),
+    doubled_area_above: fixed.to_text(totals.doubled_area_above),
+  }
+}
+
+fn SavedTotals.totals(self, baseline: Integer) -> Totals? {
+  proved require fixed.is_in_range(baseline.value())
+
+  claim if result is some(totals) {
+    @describes(totals) and totals.amounts().is_possible(baseline.value())
+  }
+
+  Totals.checked(
+    try Duration.checked_from_micros(@covered_us),
+    try fixed.from_text(@doubled_area),
+    try fixed.from_text(@doubled_area_above),
+    baseline,
+  )
+}
+
+spec fn SavedSummary.saved_totals(self) -> SavedTotals {
+  SavedTotals {
+    covered_us: @covered_us,
+    doubled_area: @doubled_area,
+    doubled_area_above: @doubled_area_above,
+  }
+}
+
 spec fn SavedSummary.describes(self, summary: Summary) -> Bool {
   @shape == summary.rules.shape
     and @max_silence_us == summary.rules.max_silence.map(limit => limit.micros())
     and fixed.units_of(@baseline) == summary.rules.baseline.value()
-    and @covered_us == summary.totals.covered.micros()
-    and spells(@doubled_area, summary.totals.doubled_area)
-    and spells(@doubled_area_above, summary.totals.doubled_area_above)
+    and @saved_totals().describes(summary.totals)
     and if summary.ends is some(ends) {
       @first is some(first)
         and first.describes(ends.first)
@@ -104,6 +137,12 @@ spec fn SavedSample.describes(self, sample: Sample) -> Bool {
   @at_us == sample.at.micros() and spells(@level, sample.level)
 }
 
+spec fn SavedTotals.describes(self, totals: Totals) -> Bool {
+  @covered_us == totals.covered.micros()
+    and spells(@doubled_area, totals.doubled_area)
+    and spells(@doubled_area_above, totals.doubled_area_above)
+}
+
 spec fn spells(text: Str, number: Integer) -> Bool {
   fixed.from_text(text) is some(written) and written.value() == number.value()
 }
@@ -115,7 +154,18 @@ internal proof fn Summary.reads_back(self) {
   saved = @stand_in()
   prove saved.settings() == @settings()
   Summary.new(@settings()).rules.baseline.equals_by_value(@rules.baseline)
-  prove fixed.from_text(saved.doubled_area) == @totals.doubled_area
-  prove fixed.from_text(saved.doubled_area_above) == @totals.doubled_area_above
+  saved.saved_totals().reads_back(@totals, @rules.baseline)
   if @ends is none { @totals.equals_by_amounts(Totals.zero()) }
+}
+
+proof fn SavedTotals.reads_back(self, totals: Totals, baseline: Integer) {
+  require fixed.is_in_range(baseline.value()), totals.amounts().is_possible(baseline.value())
+  require SavedTotals.of(totals) returns _, SavedTotals.of(totals) == self
+
+  claim if @totals(baseline) returns found { found == totals }
+
+  if @totals(baseline) returns _ {
+    prove fixed.from_text(@doubled_area) == totals.doubled_area
+    prove fixed.from_text(@doubled_area_above) == totals.doubled_area_above
+  }
 }

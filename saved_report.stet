@@ -10,8 +10,6 @@ pub data SavedReport is Json, Bytes {
   overrun: SavedTotals? = none,
 }
 
-pub data SavedTotals { covered_us: Int, doubled_area: Text, doubled_area_above: Text }
-
 pub Report is StandIn {
   fn stand_in(self) -> SavedReport {
     claim terminates
@@ -176,29 +174,6 @@ fn Summary.time_after(self, border: Moment) -> Duration {
   if @span() is some(span) { @time_within(border, span.end) } else { 0s }
 }
 
-fn SavedTotals.of(totals: Totals) -> SavedTotals {
-  SavedTotals {
-    covered_us: totals.covered.micros(),
-    doubled_area: fixed.to_text(totals.doubled_area),
-    doubled_area_above: fixed.to_text(totals.doubled_area_above),
-  }
-}
-
-fn SavedTotals.totals(self, baseline: Integer) -> Totals? {
-  proved require fixed.is_in_range(baseline.value())
-
-  claim if result is some(totals) {
-    @describes(totals) and totals.amounts().is_possible(baseline.value())
-  }
-
-  Totals.checked(
-    try Duration.checked_from_micros(@covered_us),
-    try fixed.from_text(@doubled_area),
-    try fixed.from_text(@doubled_area_above),
-    baseline,
-  )
-}
-
 spec fn SavedReport.describes(self, report: Report) -> Bool {
   @summary.describes(report.summary)
     and are_times_of(@borders_us, report.borders)
@@ -213,12 +188,6 @@ spec fn SavedReport.describes(self, report: Report) -> Bool {
 
 spec fn are_times_of(micros: [Int], borders: [Moment]) -> Bool {
   micros.size == borders.size and every i, border in borders { micros[i] == border.micros() }
-}
-
-spec fn SavedTotals.describes(self, totals: Totals) -> Bool {
-  @covered_us == totals.covered.micros()
-    and spells(@doubled_area, totals.doubled_area)
-    and spells(@doubled_area_above, totals.doubled_area_above)
 }
 
 // None of the reader's checks refuses a real report, and nothing is lost on the way.
@@ -279,17 +248,5 @@ proof fn Report.one_side_has_nothing(self) {
 
   if @overrun.amounts().time == 0 {
     @overrun.amounts().no_time_is_nothing(@summary.rules.baseline.value())
-  }
-}
-
-proof fn SavedTotals.reads_back(self, totals: Totals, baseline: Integer) {
-  require fixed.is_in_range(baseline.value()), totals.amounts().is_possible(baseline.value())
-  require SavedTotals.of(totals) returns _, SavedTotals.of(totals) == self
-
-  claim if @totals(baseline) returns found { found == totals }
-
-  if @totals(baseline) returns _ {
-    prove fixed.from_text(@doubled_area) == totals.doubled_area
-    prove fixed.from_text(@doubled_area_above) == totals.doubled_area_above
   }
 }
