@@ -166,7 +166,11 @@ fn Summary.gain_from(self, next: Sample) -> Totals {
   claim @would_gain(result, next)
 
   ends = @ends else return Totals.zero()
-  @rules.totals_between(ends.last, next)
+  segment = @rules.segment_between(ends.last, next) else return Totals.zero()
+  gain = Totals.of_segment(segment, @rules.baseline)
+  proof @rules.gain_is_all(Totals.zero(), gain, ends.last, next)
+  proof segment.line().piece_is_possible(0, segment.length.micros(), @rules.baseline.value())
+  gain
 }
 
 fn Summary.advance(edit self, take sample: Sample, gain: Totals) {
@@ -196,9 +200,15 @@ pub fn Summary.totals_until(self, now: Moment) -> Totals fails OutOfOrder {
     @rules.accumulates(@totals, result, ends.last, Sample { at: now, level: ends.last.level })
   }
 
-  ends = @ends else return @totals
-  if now < ends.last.at { fail OutOfOrder { at: now, latest: ends.last.at } }
-  @totals.plus(@rules.totals_between(ends.last, Sample { ..ends.last, at: now }))
+  held = @held_sample(now) else return @totals
+  @totals.plus(@gain_from(held))
+}
+
+// Returns the sample that would report the last level again now, or none if there's no level yet.
+fn Summary.held_sample(self, now: Moment) -> Sample? fails OutOfOrder {
+  @check_order(now)
+  ends = try @ends
+  Sample { at: now, level: ends.last.level }
 }
 
 // Returns the summary that one pass over the samples of both would have made. That includes the
@@ -251,23 +261,6 @@ fn Summary.followed_by(self, later: Summary, gain: Totals) -> Summary {
   proof @totals.amounts().sum_is_possible(gain.amounts(), baseline)
   proof @totals.amounts().plus(gain.amounts()).sum_is_possible(later.totals.amounts(), baseline)
   Summary { ..self, ends: Ends { first: ours.first, last: theirs.last }, totals }
-}
-
-fn Rules.totals_between(self, from: Sample, to: Sample) -> Totals {
-  require from.at <= to.at
-
-  claim @accumulates(Totals.zero(), result, from, to)
-  claim result.amounts() == @all_of(from, to) by { @gain_is_all(Totals.zero(), result, from, to) }
-  claim if fixed.is_in_range(@baseline.value())
-      and fixed.is_in_range(from.level.value())
-      and fixed.is_in_range(to.level.value()) {
-    result.amounts().is_possible(@baseline.value())
-  } by {
-    @line_between(from, to).piece_is_possible(0, cut_at(to.at, from, to), @baseline.value())
-  }
-
-  segment = @segment_between(from, to) else return Totals.zero()
-  Totals.of_segment(segment, @baseline)
 }
 
 // Returns the line from one sample to the next, or none if the gap is too long to be covered.

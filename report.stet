@@ -169,11 +169,10 @@ pub fn Report.periods_until(self, now: Moment) -> List<Period> fails OutOfOrder 
     }
   }
 
+  held = @summary.held_sample(now) else return @periods()
   var periods = @periods()
-  for i, edit period in periods {
-    invariant i == 0 or not @summary.ends_after(now)
-
-    period.totals = period.totals.plus(@summary.held_within(now, period.start, period.end))
+  for edit period in periods {
+    period.totals = period.totals.plus(@summary.gain_within(held, period.start, period.end))
   }
 
   periods
@@ -190,21 +189,9 @@ pub fn Report.totals_between_until(self, start: Moment, end: Moment, now: Moment
   }
 
   recorded = @totals_between(start, end)
+  held = @summary.held_sample(now) else return recorded
   proof @range_is_within_summary(start, end)
-  recorded.plus(@summary.held_within(now, start, end))
-}
-
-// Returns what holding the last level until `now` adds to the time from start to end.
-fn Summary.held_within(self, now: Moment, start: Moment, end: Moment) -> Totals fails OutOfOrder {
-  require start <= end
-
-  claim fails == @ends_after(now)
-  claim if fails OutOfOrder(refusal) { @explains(refusal, now) }
-  claim if succeeds { result.amounts() == @held_share(now, start, end) }
-
-  ends = @ends else return Totals.zero()
-  if now < ends.last.at { fail OutOfOrder { at: now, latest: ends.last.at } }
-  @rules.totals_within(ends.last, Sample { ..ends.last, at: now }, start, end)
+  recorded.plus(@summary.gain_within(held, start, end))
 }
 
 fn Report.position_of(self, border: Moment) -> Int fails RangeError {
@@ -330,18 +317,19 @@ fn Summary.add_share(
   totals = if start <= ends.last.at and next.at <= end {
     totals.plus(gain)
   } else {
-    totals.plus(@rules.totals_within(ends.last, next, start, end))
+    totals.plus(@gain_within(next, start, end))
   }
 }
 
-// Returns the totals of as much of the gap between two samples as lies from start to end.
-fn Rules.totals_within(self, from: Sample, to: Sample, start: Moment, end: Moment) -> Totals {
-  require from.at <= to.at, start <= end
+// Returns what a next sample would add to the time from start to end.
+fn Summary.gain_within(self, next: Sample, start: Moment, end: Moment) -> Totals {
+  proved require not @ends_after(next.at), start <= end
 
-  claim result.amounts() == @share_of(from, to, start, end)
+  claim result.amounts() == @next_share(next, start, end)
 
-  segment = @segment_between(from, to) else return Totals.zero()
-  first_cut = (start - from.at).clamp(0s, segment.length)
-  last_cut = (end - from.at).clamp(0s, segment.length)
-  Totals.of_piece(segment, first_cut, last_cut, @baseline)
+  ends = @ends else return Totals.zero()
+  segment = @rules.segment_between(ends.last, next) else return Totals.zero()
+  first_cut = (start - ends.last.at).clamp(0s, segment.length)
+  last_cut = (end - ends.last.at).clamp(0s, segment.length)
+  Totals.of_piece(segment, first_cut, last_cut, @rules.baseline)
 }
