@@ -30,7 +30,7 @@ pub fn Report.extend(edit self, borders: [Moment]) fails BordersError | TooLate 
   claim if fails { self == before } else { @extends(before, borders) }
 
   if borders.is_empty() { return }
-  last_border = @borders[@totals.size]
+  last_border = @borders[@period_totals.size]
   check_borders([last_border] + borders)
 
   var added = List.filled(borders.size, Totals.zero())
@@ -50,6 +50,6 @@ pub fn Report.extend(edit self, borders: [Moment]) fails BordersError | TooLate 
   }
 
   @borders.extend(borders)
-  @totals.append(added)
-  proof before.extension_is_cut(@totals, @overrun, borders, filled)
+  @period_totals.append(added)
+  proof before.extension_is_cut(@period_totals, @overrun, borders, filled)
 }

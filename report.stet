@@ -55,15 +55,15 @@ pub type Report {
   pub readonly summary: Summary,
   pub readonly borders: List<Moment>,
   // Item i is for the period from border i to border i + 1.
-  totals: List<Totals>,
+  period_totals: List<Totals>,
   overrun: Overrun,
 }
-  claim are_borders(@borders) and @summary.is_cut_into(@totals, @borders)
+  claim are_borders(@borders) and @summary.is_cut_into(@period_totals, @borders)
   claim @summary.allows_overrun(
     @overrun,
-    @summary.amounts_outside(@totals),
+    @summary.amounts_outside(@period_totals),
     @borders[0],
-    @borders[@totals.size],
+    @borders[@period_totals.size],
   )
 
 pub Report is Equal
@@ -76,14 +76,14 @@ pub fn Report.new(settings: Settings, take borders: List<Moment>) -> Report fail
   }
 
   claim if succeeds {
-    result.overrun is :known(_) and every totals in result.totals { totals.is_zero() }
+    result.overrun is :known(_) and every period in result.period_totals { period.is_zero() }
   }
 
   check_borders(borders)
   summary = Summary.new(settings)
-  totals = List.filled(borders.size - 1, Totals.zero())
-  proof summary.empty_is_cut(totals, borders)
-  Report { summary, borders, totals, overrun: :known(Totals.zero()) }
+  period_totals = List.filled(borders.size - 1, Totals.zero())
+  proof summary.empty_is_cut(period_totals, borders)
+  Report { summary, borders, period_totals, overrun: :known(Totals.zero()) }
 }
 
 fn check_borders(borders: [Moment]) fails BordersError {
@@ -130,18 +130,18 @@ fn Report.add_sample(edit self, sample: Sample) fails OutOfOrder {
 
   @summary.check_order(sample.at)
   gain = @summary.gain_from(sample)
-  @summary.share_gain(gain, sample, @borders, edit @totals, edit @overrun)
+  @summary.share_gain(gain, sample, @borders, edit @period_totals, edit @overrun)
   @summary.advance(sample, gain)
-  proof @summary.stays_cut(@totals, @overrun, old self, sample)
+  proof @summary.stays_cut(@period_totals, @overrun, old self, sample)
 }
 
 // Returns every period in order, even those in which nothing is covered.
 pub fn Report.periods(self) -> List<Period> {
   claim terminates
-  claim @is_listed_in(result) and every i, period in result { period.totals == @totals[i] }
+  claim @is_listed_in(result) and every i, period in result { period.totals == @period_totals[i] }
 
-  List.filled_by(@totals.size, i => {
-    Period { start: @borders[i], end: @borders[i + 1], totals: @totals[i] }
+  List.filled_by(@period_totals.size, i => {
+    Period { start: @borders[i], end: @borders[i + 1], totals: @period_totals[i] }
   })
 }
 
@@ -154,7 +154,7 @@ pub fn Report.totals_between(self, start: Moment, end: Moment) -> Totals fails R
   first = @position_of(start)
   last = @position_of(end)
   if last <= first { fail :end_not_after_start(start, end) }
-  Totals.sum_of(@totals, first, last)
+  Totals.sum_of(@period_totals, first, last)
 }
 
 // Returns the periods with the last level held until `now`, as Summary.totals_until holds it.
@@ -165,7 +165,7 @@ pub fn Report.periods_until(self, now: Moment) -> List<Period> fails OutOfOrder 
   claim if succeeds {
     @is_listed_in(result) and every i, period in result {
       period.totals.amounts()
-        == @totals[i].amounts().plus(@summary.held_share(now, @borders[i], @borders[i + 1]))
+        == @period_totals[i].amounts().plus(@summary.held_share(now, @borders[i], @borders[i + 1]))
     }
   }
 
@@ -247,15 +247,16 @@ fn Report.followed_by(self, later: Report) -> Report {
     return self
   }
 
-  proof accumulated.time_is_within(@totals, 0, 0, @totals.size)
-  proof accumulated.time_is_within(later.totals, 0, 0, later.totals.size)
-  var totals = List.filled_by(@totals.size, i => @totals[i].plus(later.totals[i]))
+  proof accumulated.time_is_within(@period_totals, 0, 0, @period_totals.size)
+  proof accumulated.time_is_within(later.period_totals, 0, 0, later.period_totals.size)
+  var period_totals =
+    List.filled_by(@period_totals.size, i => @period_totals[i].plus(later.period_totals[i]))
   var overrun = @overrun.plus(later.overrun)
   gain = @summary.gain_from(theirs.first)
-  @summary.share_gain(gain, theirs.first, @borders, edit totals, edit overrun)
+  @summary.share_gain(gain, theirs.first, @borders, edit period_totals, edit overrun)
   summary = @summary.followed_by(later.summary, gain)
-  proof summary.join_is_cut(totals, overrun, self, later)
-  Report { summary, borders: @borders, totals, overrun }
+  proof summary.join_is_cut(period_totals, overrun, self, later)
+  Report { summary, borders: @borders, period_totals, overrun }
 }
 
 // Shares what a next sample would add among the periods and the overrun. It visits only those that
@@ -265,35 +266,35 @@ fn Summary.share_gain(
   gain: Totals,
   next: Sample,
   borders: [Moment],
-  edit totals: [Totals],
+  edit period_totals: [Totals],
   edit overrun: Overrun,
 ) {
   proved require not @ends_after(next.at), @would_gain(gain, next)
-  proved require are_borders(borders), totals.size == borders.size - 1
+  proved require are_borders(borders), period_totals.size == borders.size - 1
 
   // A sum of Durations would be clamped beyond this.
-  proved require every period in totals {
+  proved require every period in period_totals {
     0 <= period.covered.micros() <= (1 << 60) - gain.covered.micros()
   }
 
   proved require 0 <= overrun.amounts().time <= (1 << 60) - gain.covered.micros()
 
-  claim totals.size == borders.size - 1
-  claim every i, period in totals {
+  claim period_totals.size == borders.size - 1
+  claim every i, period in period_totals {
     period.amounts()
-      == (old totals)[i].amounts().plus(@next_share(next, borders[i], borders[i + 1]))
+      == (old period_totals)[i].amounts().plus(@next_share(next, borders[i], borders[i + 1]))
   }
 
-  claim (old overrun).grows_into(overrun, @share_after(next, borders[totals.size]))
+  claim (old overrun).grows_into(overrun, @share_after(next, borders[period_totals.size]))
 
   ends = @ends else return
   first = borders[1..].partition_point(end => end <= ends.last.at)
-  for i in first..totals.size {
+  for i in first..period_totals.size {
     if borders[i] >= next.at { break }
-    @add_share(edit totals[i], gain, next, borders[i], borders[i + 1])
+    @add_share(edit period_totals[i], gain, next, borders[i], borders[i + 1])
   }
 
-  last_border = borders[totals.size]
+  last_border = borders[period_totals.size]
   if last_border < next.at and edit overrun is :known(after) {
     @add_share(edit after, gain, next, last_border, next.at)
   }

@@ -9,15 +9,15 @@ spec fn are_borders(borders: [Moment]) -> Bool {
 
 // Whether the periods between these borders could have these totals, and the time outside them
 // could have the rest.
-spec fn Summary.is_cut_into(self, totals: [Totals], borders: [Moment]) -> Bool {
-  totals.size == borders.size - 1
-    and @allows_outside(@amounts_outside(totals), borders[0], borders[totals.size])
-    and every i, period in totals { @allows(period.amounts(), borders[i], borders[i + 1]) }
+spec fn Summary.is_cut_into(self, period_totals: [Totals], borders: [Moment]) -> Bool {
+  period_totals.size == borders.size - 1
+    and @allows_outside(@amounts_outside(period_totals), borders[0], borders[period_totals.size])
+    and every i, period in period_totals { @allows(period.amounts(), borders[i], borders[i + 1]) }
 }
 
 // What a summary has outside the borders of these periods.
-spec fn Summary.amounts_outside(self, totals: [Totals]) -> Amounts {
-  @totals.amounts().minus(amounts_in(totals, 0, totals.size))
+spec fn Summary.amounts_outside(self, period_totals: [Totals]) -> Amounts {
+  @totals.amounts().minus(amounts_in(period_totals, 0, period_totals.size))
 }
 
 // Whether the time from start to end could have these amounts, given the samples' span.
@@ -70,7 +70,7 @@ spec fn Overrun.grows_into(self, other: Overrun, added: Amounts) -> Bool {
 
 // What a report has before its first border. With an unknown overrun, that's all that's outside.
 spec fn Report.amounts_before(self) -> Amounts {
-  @summary.amounts_outside(@totals).minus(@overrun.amounts())
+  @summary.amounts_outside(@period_totals).minus(@overrun.amounts())
 }
 
 spec fn overlap(start: Moment, end: Moment, from: Moment, to: Moment) -> Int {
@@ -146,7 +146,7 @@ spec fn Summary.first_sample(self) -> Sample? { @ends.map(ends => ends.first) }
 spec fn Report.continues(self, before: Report, at: Moment, level: Integer) -> Bool {
   @borders == before.borders
     and @summary.continues(before.summary, at, level)
-    and before.grows_into(@totals, Sample { at, level })
+    and before.grows_into(@period_totals, Sample { at, level })
     and before.overrun_grows_into(@overrun, Sample { at, level })
 }
 
@@ -157,15 +157,15 @@ internal spec fn Report.follows(self, before: Report, at: Moment, units: Int) ->
     and @continues(before, at, ends.last.level)
 }
 
-spec fn Report.grows_into(self, totals: [Totals], sample: Sample) -> Bool {
-  totals.size == @totals.size and every i, period in totals {
+spec fn Report.grows_into(self, period_totals: [Totals], sample: Sample) -> Bool {
+  period_totals.size == @period_totals.size and every i, period in period_totals {
     period.amounts()
-      == @totals[i].amounts().plus(@summary.next_share(sample, @borders[i], @borders[i + 1]))
+      == @period_totals[i].amounts().plus(@summary.next_share(sample, @borders[i], @borders[i + 1]))
   }
 }
 
 spec fn Report.overrun_grows_into(self, overrun: Overrun, sample: Sample) -> Bool {
-  @overrun.grows_into(overrun, @summary.share_after(sample, @borders[@totals.size]))
+  @overrun.grows_into(overrun, @summary.share_after(sample, @borders[@period_totals.size]))
 }
 
 // Whether this reports on the samples of head, followed by those of tail.
@@ -173,21 +173,24 @@ internal spec fn Report.is_sequence_of(self, head: Report, tail: Report) -> Bool
   @borders == head.borders
     and @borders == tail.borders
     and @summary.is_sequence_of(head.summary, tail.summary)
-    and head.joins_into(@totals, tail)
+    and head.joins_into(@period_totals, tail)
     and head.overrun_joins_into(@overrun, tail)
 }
 
-spec fn Report.joins_into(self, totals: [Totals], tail: Report) -> Bool {
-  totals.size == @totals.size and totals.size == tail.totals.size and every i, period in totals {
-    between = @summary.next_share(tail.summary.first_sample(), @borders[i], @borders[i + 1])
-    period.amounts() == @totals[i].amounts().plus(between).plus(tail.totals[i].amounts())
-  }
+spec fn Report.joins_into(self, period_totals: [Totals], tail: Report) -> Bool {
+  period_totals.size == @period_totals.size
+    and period_totals.size == tail.period_totals.size
+    and every i, period in period_totals {
+      between = @summary.next_share(tail.summary.first_sample(), @borders[i], @borders[i + 1])
+      period.amounts()
+        == @period_totals[i].amounts().plus(between).plus(tail.period_totals[i].amounts())
+    }
 }
 
 spec fn Report.overrun_joins_into(self, overrun: Overrun, tail: Report) -> Bool {
   :known(ours) = @overrun else return overrun is :unknown
   :known(theirs) = tail.overrun else return overrun is :unknown
-  between = @summary.share_after(tail.summary.first_sample(), @borders[@totals.size])
+  between = @summary.share_after(tail.summary.first_sample(), @borders[@period_totals.size])
   overrun is :known(joined)
     and joined.amounts() == ours.amounts().plus(between).plus(theirs.amounts())
 }
@@ -195,7 +198,7 @@ spec fn Report.overrun_joins_into(self, overrun: Overrun, tail: Report) -> Bool 
 // Whether these borders strictly increase from the report's last one.
 spec fn Report.can_be_followed_by(self, further: [Moment]) -> Bool {
   every j, border in further {
-    @borders[@totals.size] < border and every i in 0..j { further[i] < border }
+    @borders[@period_totals.size] < border and every i in 0..j { further[i] < border }
   }
 }
 
@@ -213,10 +216,10 @@ internal spec fn Report.is_too_late_for(self, further: [Moment]) -> Bool {
 // Whether this has the summary and the periods of `before`, and then these further borders. What
 // was after the old last border is now in the new periods, or after them.
 internal spec fn Report.extends(self, before: Report, further: [Moment]) -> Bool {
-  added = amounts_in(@totals, before.totals.size, @totals.size)
+  added = amounts_in(@period_totals, before.period_totals.size, @period_totals.size)
   @summary == before.summary
     and @borders == before.borders + further
-    and (every i, period in before.totals { @totals[i] == period })
+    and (every i, period in before.period_totals { @period_totals[i] == period })
     and if before.overrun is :known(whole) {
       @overrun is :known(rest) and whole.amounts() == added.plus(rest.amounts())
     } else {
@@ -237,7 +240,7 @@ internal spec fn Report.is_range(self, start: Moment, end: Moment) -> Bool {
 
 // The sum of the periods between two borders.
 internal spec fn Report.amounts_between(self, start: Moment, end: Moment) -> Amounts {
-  amounts_in(@totals, @borders.find(start) else 0, @borders.find(end) else 0)
+  amounts_in(@period_totals, @borders.find(start) else 0, @borders.find(end) else 0)
 }
 
 // Whether two reports have the same settings, the same last sample, and the same totals in a range.
@@ -252,5 +255,5 @@ internal spec fn Report.agrees_with(self, other: Report, start: Moment, end: Mom
 // Whether the latest level, and the mean of each period, are between these numbers of units.
 internal spec fn Report.is_between(self, low: Int, high: Int) -> Bool {
   (if @summary.ends is some(ends) { low <= ends.last.level.value() <= high } else { true })
-    and every period in @totals { period.amounts().is_between(low, high) }
+    and every period in @period_totals { period.amounts().is_between(low, high) }
 }

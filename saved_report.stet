@@ -14,15 +14,15 @@ pub Report is StandIn {
   fn stand_in(self) -> SavedReport {
     claim terminates
     claim result.summary == @summary.stand_in() and are_times_of(result.borders_us, @borders)
-    claim result.periods.size == @totals.size
+    claim result.periods.size == @period_totals.size
     claim every i, period in result.periods {
-      SavedTotals.of(@totals[i]) returns _ and SavedTotals.of(@totals[i]) == period
+      SavedTotals.of(@period_totals[i]) returns _ and SavedTotals.of(@period_totals[i]) == period
     }
 
     SavedReport {
       summary: @summary.stand_in(),
       borders_us: @borders.map(border => border.micros()),
-      periods: @totals.map(totals => SavedTotals.of(totals)),
+      periods: @period_totals.map(totals => SavedTotals.of(totals)),
       overrun: @written_overrun(),
     }
   }
@@ -37,16 +37,17 @@ pub Report is StandIn {
 
     summary = try Summary.from_stand_in(take saved.summary)
     borders = try read_borders(saved.borders_us)
-    totals = try read_periods(saved.periods, summary.rules.baseline)
-    outside = try summary.totals_outside(totals, borders)
-    overrun = try summary.read_overrun(saved.overrun, outside, borders[0], borders[totals.size])
-    Report { summary, borders, totals, overrun }
+    period_totals = try read_periods(saved.periods, summary.rules.baseline)
+    outside = try summary.totals_outside(period_totals, borders)
+    overrun =
+      try summary.read_overrun(saved.overrun, outside, borders[0], borders[period_totals.size])
+    Report { summary, borders, period_totals, overrun }
   }
 }
 
 fn Report.written_overrun(self) -> SavedTotals? {
   :known(totals) = @overrun else return none
-  if @summary.straddles(@borders[0], @borders[@totals.size]) {
+  if @summary.straddles(@borders[0], @borders[@period_totals.size]) {
     SavedTotals.of(totals)
   } else {
     none
@@ -69,17 +70,18 @@ fn read_borders(saved: [Int]) -> List<Moment>? {
 fn read_periods(saved: [SavedTotals], baseline: Integer) -> List<Totals>? {
   proved require fixed.is_in_range(baseline.value())
 
-  claim if result is some(totals) {
-    every period in totals { period.amounts().is_possible(baseline.value()) }
+  claim if result is some(period_totals) {
+    every period in period_totals { period.amounts().is_possible(baseline.value()) }
   }
 
-  claim if result is some(totals) {
-    totals.size == saved.size and every i, period in saved { period.describes(totals[i]) }
+  claim if result is some(period_totals) {
+    period_totals.size == saved.size
+      and every i, period in saved { period.describes(period_totals[i]) }
   }
 
-  claim if result is some(totals) {
+  claim if result is some(period_totals) {
     every i, period in saved {
-      period.totals(baseline) returns _ and period.totals(baseline) == totals[i]
+      period.totals(baseline) returns _ and period.totals(baseline) == period_totals[i]
     }
   } else {
     any period in saved {
@@ -87,38 +89,43 @@ fn read_periods(saved: [SavedTotals], baseline: Integer) -> List<Totals>? {
     }
   }
 
-  var totals = List<Totals>()
+  var period_totals = List<Totals>()
   for i, period in saved {
-    invariant totals.size == i and every j in 0..i { saved[j].describes(totals[j]) }
+    invariant period_totals.size == i and every j in 0..i { saved[j].describes(period_totals[j]) }
     invariant every j in 0..i {
-      saved[j].totals(baseline) returns _ and saved[j].totals(baseline) == totals[j]
+      saved[j].totals(baseline) returns _ and saved[j].totals(baseline) == period_totals[j]
     }
 
-    totals.push(try period.totals(baseline))
+    period_totals.push(try period.totals(baseline))
   }
 
-  totals
+  period_totals
 }
 
 // Returns what's left of this summary for the time outside the borders. It's refused unless that's
 // possible, and the periods between them could have these totals.
-fn Summary.totals_outside(self, totals: [Totals], borders: [Moment]) -> Totals? {
+fn Summary.totals_outside(self, period_totals: [Totals], borders: [Moment]) -> Totals? {
   proved require are_borders(borders)
-  proved require every period in totals { period.amounts().is_possible(@rules.baseline.value()) }
+  proved require every period in period_totals {
+    period.amounts().is_possible(@rules.baseline.value())
+  }
 
-  claim (result is not none) == @is_cut_into(totals, borders)
-  claim if result is some(outside) { outside.amounts() == @amounts_outside(totals) }
+  claim (result is not none) == @is_cut_into(period_totals, borders)
+  claim if result is some(outside) { outside.amounts() == @amounts_outside(period_totals) }
 
-  if totals.size != borders.size - 1 { return none }
+  if period_totals.size != borders.size - 1 { return none }
 
   var sum = Totals.zero()
-  for i, period in totals {
-    invariant sum.amounts() == amounts_in(totals, 0, i) and 0s <= sum.covered <= @totals.covered
+  for i, period in period_totals {
+    invariant sum.amounts() == amounts_in(period_totals, 0, i)
+      and 0s <= sum.covered <= @totals.covered
 
     // Each period so far fits between its own borders.
-    invariant every j in 0..i { @allows(totals[j].amounts(), borders[j], borders[j + 1]) }
+    invariant every j in 0..i {
+      @allows(period_totals[j].amounts(), borders[j], borders[j + 1])
+    }
 
-    proof accumulated.time_is_within(totals, 0, i + 1, totals.size)
+    proof accumulated.time_is_within(period_totals, 0, i + 1, period_totals.size)
     if period.covered > @time_within(borders[i], borders[i + 1]) { return none }
     if period.covered > @totals.covered - sum.covered { return none }
     sum = sum.plus(period)
@@ -126,7 +133,7 @@ fn Summary.totals_outside(self, totals: [Totals], borders: [Moment]) -> Totals? 
 
   // Cutting loses nothing and invents nothing, so the rest belongs to the time outside the borders.
   outside = @totals.minus(sum)
-  time = @time_before(borders[0]) + @time_after(borders[totals.size])
+  time = @time_before(borders[0]) + @time_after(borders[period_totals.size])
   if outside.fits_in(time, @rules.baseline) { outside } else { none }
 }
 
@@ -182,8 +189,8 @@ spec fn SavedReport.describes(self, report: Report) -> Bool {
     } else {
       true
     })
-    and @periods.size == report.totals.size
-    and every i, period in @periods { period.describes(report.totals[i]) }
+    and @periods.size == report.period_totals.size
+    and every i, period in @periods { period.describes(report.period_totals[i]) }
 }
 
 spec fn are_times_of(micros: [Int], borders: [Moment]) -> Bool {
@@ -199,18 +206,18 @@ internal proof fn Report.reads_back(self) {
   @summary.reads_back()
   prove read_borders(saved.borders_us) == @borders
   prove every i, period in saved.periods {
-    if period.totals(baseline) returns found { found == @totals[i] }
+    if period.totals(baseline) returns found { found == @period_totals[i] }
   } by {
-    period.reads_back(@totals[i], baseline)
+    period.reads_back(@period_totals[i], baseline)
   }
 
   prove read_periods(saved.periods, baseline) is not none
-  if read_periods(saved.periods, baseline) is some(totals) {
-    prove every i, period in totals { period == @totals[i] } by {
+  if read_periods(saved.periods, baseline) is some(period_totals) {
+    prove every i, period in period_totals { period == @period_totals[i] } by {
       prove saved.periods[i].totals(baseline) == period
     }
 
-    prove totals == @totals
+    prove period_totals == @period_totals
   }
 
   if saved.overrun is some(written) and @overrun is :known(overrun) {
@@ -220,9 +227,10 @@ internal proof fn Report.reads_back(self) {
   prove Report.from_stand_in(saved) is not none
   found = Report.from_stand_in(saved) else return
   prove found.summary == @summary
-  prove found.totals == @totals
+  prove found.period_totals == @period_totals
   prove found.borders == @borders
-  prove @summary.amounts_outside(@totals) == found.summary.amounts_outside(found.totals)
+  prove @summary.amounts_outside(@period_totals)
+    == found.summary.amounts_outside(found.period_totals)
   prove (found.overrun is :unknown) == (@overrun is :unknown)
   if saved.overrun is none {
     @one_side_has_nothing()
@@ -235,11 +243,15 @@ internal proof fn Report.reads_back(self) {
 
 // Without samples on both sides of the borders, the overrun is all that's outside them, or nothing.
 proof fn Report.one_side_has_nothing(self) {
-  spec end = @borders[@totals.size]
+  spec end = @borders[@period_totals.size]
 
   claim if @overrun is :known(_) and not @summary.straddles(@borders[0], end) {
     @overrun.amounts()
-      == if @summary.ends_after(end) { @summary.amounts_outside(@totals) } else { Amounts.zero() }
+      == if @summary.ends_after(end) {
+        @summary.amounts_outside(@period_totals)
+      } else {
+        Amounts.zero()
+      }
   }
 
   if @amounts_before().time == 0 {

@@ -12,22 +12,22 @@ spec fn Report.holds_overrun(self, further: [Moment], position: Int) -> Bool {
 // The new periods are empty, except that the one at `filled` has what was after the old ones.
 proof fn Report.extension_is_cut(
   self,
-  totals: [Totals],
+  period_totals: [Totals],
   overrun: Overrun,
   further: [Moment],
   filled: Int?,
 ) {
   spec borders = @borders + further
-  spec size = @totals.size
+  spec size = @period_totals.size
 
-  require @can_be_followed_by(further), totals.size == size + further.size
+  require @can_be_followed_by(further), period_totals.size == size + further.size
   require further.size > 0, not @is_too_late_for(further)
-  require every i, period in @totals { totals[i] == period }
-  require every i in size..totals.size { filled == i - size or totals[i].is_zero() }
+  require every i, period in @period_totals { period_totals[i] == period }
+  require every i in size..period_totals.size { filled == i - size or period_totals[i].is_zero() }
   require if filled is some(i) {
     @holds_overrun(further, i)
       and @overrun is :known(whole)
-      and whole == totals[size + i]
+      and whole == period_totals[size + i]
       and overrun is :known(rest)
       and rest.is_zero()
   } else {
@@ -36,43 +36,43 @@ proof fn Report.extension_is_cut(
         or (@summary.ends is some(ends) and further[further.size - 1] <= ends.first.at))
   }
 
-  claim are_borders(borders) and @summary.is_cut_into(totals, borders)
+  claim are_borders(borders) and @summary.is_cut_into(period_totals, borders)
   claim @summary.allows_overrun(
     overrun,
-    @summary.amounts_outside(totals),
+    @summary.amounts_outside(period_totals),
     borders[0],
-    borders[totals.size],
+    borders[period_totals.size],
   )
-  claim amounts_in(totals, size, totals.size)
+  claim amounts_in(period_totals, size, period_totals.size)
     == if filled is none { Amounts.zero() } else { @overrun.amounts() }
 
-  equal_periods_add_up(totals, @totals, size)
-  ranges_add_up(totals, 0, size, totals.size)
+  equal_periods_add_up(period_totals, @period_totals, size)
+  ranges_add_up(period_totals, 0, size, period_totals.size)
   if filled is some(i) {
-    one_period_is_all(totals, size, size + i)
+    one_period_is_all(period_totals, size, size + i)
   } else {
-    zeros_add_up(totals, size, totals.size)
+    zeros_add_up(period_totals, size, period_totals.size)
   }
 }
 
-proof fn equal_periods_add_up(totals: [Totals], others: [Totals], last: Int) {
-  require 0 <= last <= min(totals.size, others.size), every i in 0..last { totals[i] == others[i] }
+proof fn equal_periods_add_up(parts: [Totals], others: [Totals], last: Int) {
+  require 0 <= last <= min(parts.size, others.size), every i in 0..last { parts[i] == others[i] }
 
-  claim amounts_in(totals, 0, last) == amounts_in(others, 0, last)
+  claim amounts_in(parts, 0, last) == amounts_in(others, 0, last)
 
-  if last > 0 { equal_periods_add_up(totals, others, last - 1) }
+  if last > 0 { equal_periods_add_up(parts, others, last - 1) }
 }
 
-proof fn one_period_is_all(totals: [Totals], first: Int, only: Int) {
-  require 0 <= first <= only < totals.size
-  require every i in first..totals.size { i == only or totals[i].is_zero() }
+proof fn one_period_is_all(parts: [Totals], first: Int, only: Int) {
+  require 0 <= first <= only < parts.size
+  require every i in first..parts.size { i == only or parts[i].is_zero() }
 
-  claim amounts_in(totals, first, totals.size) == totals[only].amounts()
+  claim amounts_in(parts, first, parts.size) == parts[only].amounts()
 
   // There's nothing on either side of it.
-  zeros_add_up(totals, first, only)
-  zeros_add_up(totals, only + 1, totals.size)
-  ranges_add_up(totals, first, only + 1, totals.size)
+  zeros_add_up(parts, first, only)
+  zeros_add_up(parts, only + 1, parts.size)
+  ranges_add_up(parts, first, only + 1, parts.size)
 }
 
 internal proof fn Report.empty_one_extends(self, short: Report, further: [Moment]) {
@@ -80,10 +80,10 @@ internal proof fn Report.empty_one_extends(self, short: Report, further: [Moment
 
   claim @extends(short, further)
 
-  @uncovered_is_zero(0, @totals.size)
-  short.uncovered_is_zero(0, short.totals.size)
-  prove every i, period in short.totals { @totals[i] == period } by {
-    period.equals_by_amounts(@totals[i])
+  @uncovered_is_zero(0, @period_totals.size)
+  short.uncovered_is_zero(0, short.period_totals.size)
+  prove every i, period in short.period_totals { @period_totals[i] == period } by {
+    period.equals_by_amounts(@period_totals[i])
   }
 }
 
@@ -106,10 +106,14 @@ internal proof fn Report.goes_on_extending(
   theirs = short.summary.ends else return
   ours.last.level.equals_by_value(theirs.last.level)
   @summary.continuation_is_unique(short.summary, before.summary, ours.last)
-  before.growth_adds_up(@totals, ours.last, short.totals.size, @totals.size)
-  before.summary.shares_after_add_up(ours.last, @borders[short.totals.size], @borders[@totals.size])
-  prove every i, period in short.totals { @totals[i] == period } by {
-    period.equals_by_amounts(@totals[i])
+  before.growth_adds_up(@period_totals, ours.last, short.period_totals.size, @period_totals.size)
+  before.summary.shares_after_add_up(
+    ours.last,
+    @borders[short.period_totals.size],
+    @borders[@period_totals.size],
+  )
+  prove every i, period in short.period_totals { @period_totals[i] == period } by {
+    period.equals_by_amounts(@period_totals[i])
   }
 }
 
@@ -145,11 +149,11 @@ internal proof fn Report.extension_is_unique(
 
   claim self == other
 
-  prove every i, period in @totals { period == other.totals[i] } by {
-    if i >= short.totals.size {
-      @new_period_is_known(short, further, i - short.totals.size)
-      other.new_period_is_known(short, further, i - short.totals.size)
-      period.equals_by_amounts(other.totals[i])
+  prove every i, period in @period_totals { period == other.period_totals[i] } by {
+    if i >= short.period_totals.size {
+      @new_period_is_known(short, further, i - short.period_totals.size)
+      other.new_period_is_known(short, further, i - short.period_totals.size)
+      period.equals_by_amounts(other.period_totals[i])
     }
   }
 
@@ -157,24 +161,24 @@ internal proof fn Report.extension_is_unique(
 }
 
 proof fn Report.new_period_is_known(self, short: Report, further: [Moment], position: Int) {
-  spec size = short.totals.size
+  spec size = short.period_totals.size
 
   require @extends(short, further), not short.is_too_late_for(further), 0 <= position < further.size
 
-  claim @totals[size + position].amounts()
+  claim @period_totals[size + position].amounts()
     == if short.holds_overrun(further, position) { short.overrun.amounts() } else { Amounts.zero() }
 
   at = size + position
   baseline = @summary.rules.baseline.value()
-  ranges_add_up(@totals, size, at + 1, @totals.size)
+  ranges_add_up(@period_totals, size, at + 1, @period_totals.size)
   if short.holds_overrun(further, position) {
-    @uncovered_is_zero(at + 1, @totals.size)
+    @uncovered_is_zero(at + 1, @period_totals.size)
     if position > 0 { @uncovered_is_zero(size, at) }
     @overrun.amounts().no_time_is_nothing(baseline)
   } else {
     // Either it shares no time with the span, or nothing after the old periods is covered.
-    accumulated.time_is_within(@totals, size, at, @totals.size)
-    accumulated.time_is_within(@totals, at + 1, @totals.size, @totals.size)
-    @totals[at].amounts().no_time_is_nothing(baseline)
+    accumulated.time_is_within(@period_totals, size, at, @period_totals.size)
+    accumulated.time_is_within(@period_totals, at + 1, @period_totals.size, @period_totals.size)
+    @period_totals[at].amounts().no_time_is_nothing(baseline)
   }
 }

@@ -1,26 +1,26 @@
 // Why a report's periods go on agreeing with its summary.
 part of gauge
 
-proof fn Summary.empty_is_cut(self, totals: [Totals], borders: [Moment]) {
-  require @ends is none, are_borders(borders), totals.size == borders.size - 1
-  require every period in totals { period.is_zero() }
+proof fn Summary.empty_is_cut(self, period_totals: [Totals], borders: [Moment]) {
+  require @ends is none, are_borders(borders), period_totals.size == borders.size - 1
+  require every period in period_totals { period.is_zero() }
 
-  claim @is_cut_into(totals, borders) and @amounts_outside(totals) == Amounts.zero()
+  claim @is_cut_into(period_totals, borders) and @amounts_outside(period_totals) == Amounts.zero()
 
-  zeros_add_up(totals, 0, totals.size)
+  zeros_add_up(period_totals, 0, period_totals.size)
 }
 
-proof fn zeros_add_up(totals: [Totals], first: Int, last: Int) {
-  require 0 <= first <= last <= totals.size, every i in first..last { totals[i].is_zero() }
+proof fn zeros_add_up(parts: [Totals], first: Int, last: Int) {
+  require 0 <= first <= last <= parts.size, every i in first..last { parts[i].is_zero() }
 
-  claim amounts_in(totals, first, last) == Amounts.zero()
+  claim amounts_in(parts, first, last) == Amounts.zero()
 
-  if first < last { zeros_add_up(totals, first, last - 1) }
+  if first < last { zeros_add_up(parts, first, last - 1) }
 }
 
 proof fn Summary.stays_cut(
   self,
-  totals: [Totals],
+  period_totals: [Totals],
   overrun: Overrun,
   before: Report,
   sample: Sample,
@@ -28,47 +28,73 @@ proof fn Summary.stays_cut(
   spec borders = before.borders
 
   require not before.summary.ends_after(sample.at)
-  require @continues(before.summary, sample.at, sample.level), before.grows_into(totals, sample)
+  require @continues(before.summary, sample.at, sample.level),
+    before.grows_into(period_totals, sample)
   require before.overrun_grows_into(overrun, sample)
 
-  claim @is_cut_into(totals, borders)
-  claim @allows_overrun(overrun, @amounts_outside(totals), borders[0], borders[totals.size])
+  claim @is_cut_into(period_totals, borders)
+  claim @allows_overrun(
+    overrun,
+    @amounts_outside(period_totals),
+    borders[0],
+    borders[period_totals.size],
+  )
 
-  (start, end) = (borders[0], borders[totals.size])
-  before.growth_adds_up(totals, sample, 0, totals.size)
+  (start, end) = (borders[0], borders[period_totals.size])
+  before.growth_adds_up(period_totals, sample, 0, period_totals.size)
   if before.summary.ends is some(ends) {
     @rules.gain_is_all(before.summary.totals, @totals, ends.last, sample)
   }
 
   before.summary.sides_grow(sample, before.amounts_before(), before.overrun.amounts(), start, end)
-  prove every i, period in totals { @allows(period.amounts(), borders[i], borders[i + 1]) } by {
-    before.summary.share_is_possible(sample, before.totals[i].amounts(), borders[i], borders[i + 1])
+  prove every i, period in period_totals {
+    @allows(period.amounts(), borders[i], borders[i + 1])
+  } by {
+    before.summary.share_is_possible(
+      sample,
+      before.period_totals[i].amounts(),
+      borders[i],
+      borders[i + 1],
+    )
   }
 }
 
-proof fn Summary.join_is_cut(self, totals: [Totals], overrun: Overrun, head: Report, tail: Report) {
+proof fn Summary.join_is_cut(
+  self,
+  period_totals: [Totals],
+  overrun: Overrun,
+  head: Report,
+  tail: Report,
+) {
   spec borders = head.borders
 
   require borders == tail.borders, @is_sequence_of(head.summary, tail.summary)
-  require head.joins_into(totals, tail), head.overrun_joins_into(overrun, tail)
+  require head.joins_into(period_totals, tail), head.overrun_joins_into(overrun, tail)
 
-  claim @is_cut_into(totals, borders)
-  claim @allows_overrun(overrun, @amounts_outside(totals), borders[0], borders[totals.size])
+  claim @is_cut_into(period_totals, borders)
+  claim @allows_overrun(
+    overrun,
+    @amounts_outside(period_totals),
+    borders[0],
+    borders[period_totals.size],
+  )
 
   next = tail.summary.first_sample()
   before = head.amounts_before().plus(tail.amounts_before())
   after = head.overrun.amounts().plus(tail.overrun.amounts())
-  head.join_adds_up(totals, tail, totals.size)
+  head.join_adds_up(period_totals, tail, period_totals.size)
   head.amounts_before().sum_is_possible(tail.amounts_before(), @rules.baseline.value())
   head.overrun.amounts().sum_is_possible(tail.overrun.amounts(), @rules.baseline.value())
-  head.summary.sides_grow(next, before, after, borders[0], borders[totals.size])
-  prove every i, period in totals { @allows(period.amounts(), borders[i], borders[i + 1]) } by {
-    earlier = head.totals[i].amounts()
+  head.summary.sides_grow(next, before, after, borders[0], borders[period_totals.size])
+  prove every i, period in period_totals {
+    @allows(period.amounts(), borders[i], borders[i + 1])
+  } by {
+    earlier = head.period_totals[i].amounts()
     head.summary.share_is_possible(next, earlier, borders[i], borders[i + 1])
 
     // It stays possible when the tail's totals are added too.
     earlier.plus(head.summary.next_share(next, borders[i], borders[i + 1]))
-      .sum_is_possible(tail.totals[i].amounts(), @rules.baseline.value())
+      .sum_is_possible(tail.period_totals[i].amounts(), @rules.baseline.value())
   }
 }
 
@@ -149,28 +175,34 @@ proof fn Summary.shares_add_up(self, next: Sample?, start: Moment, middle: Momen
     == @next_share(next, start, end)
 }
 
-proof fn Report.growth_adds_up(self, totals: [Totals], sample: Sample, first: Int, last: Int) {
-  require @grows_into(totals, sample), 0 <= first <= last <= totals.size
+proof fn Report.growth_adds_up(
+  self,
+  period_totals: [Totals],
+  sample: Sample,
+  first: Int,
+  last: Int,
+) {
+  require @grows_into(period_totals, sample), 0 <= first <= last <= period_totals.size
 
-  claim amounts_in(totals, first, last) == amounts_in(@totals, first, last)
+  claim amounts_in(period_totals, first, last) == amounts_in(@period_totals, first, last)
     .plus(@summary.next_share(sample, @borders[first], @borders[last]))
 
   @summary.shares_add_up(sample, @borders[first], @borders[max(last - 1, first)], @borders[last])
-  if first < last { @growth_adds_up(totals, sample, first, last - 1) }
+  if first < last { @growth_adds_up(period_totals, sample, first, last - 1) }
 }
 
-proof fn Report.join_adds_up(self, totals: [Totals], tail: Report, last: Int) {
+proof fn Report.join_adds_up(self, period_totals: [Totals], tail: Report, last: Int) {
   spec next = tail.summary.first_sample()
 
-  require @joins_into(totals, tail), 0 <= last <= totals.size
+  require @joins_into(period_totals, tail), 0 <= last <= period_totals.size
 
-  claim amounts_in(totals, 0, last)
-    == amounts_in(@totals, 0, last)
+  claim amounts_in(period_totals, 0, last)
+    == amounts_in(@period_totals, 0, last)
       .plus(@summary.next_share(next, @borders[0], @borders[last]))
-      .plus(amounts_in(tail.totals, 0, last))
+      .plus(amounts_in(tail.period_totals, 0, last))
 
   @summary.shares_add_up(next, @borders[0], @borders[max(last - 1, 0)], @borders[last])
-  if last > 0 { @join_adds_up(totals, tail, last - 1) }
+  if last > 0 { @join_adds_up(period_totals, tail, last - 1) }
 }
 
 internal proof fn Report.range_is_within_summary(self, start: Moment, end: Moment) {
@@ -181,6 +213,6 @@ internal proof fn Report.range_is_within_summary(self, start: Moment, end: Momen
 
   first = @borders.find(start) else 0
   last = @borders.find(end) else 0
-  accumulated.time_is_within(@totals, first, last, @totals.size)
-  accumulated.above_is_within(@totals, first, last, @totals.size)
+  accumulated.time_is_within(@period_totals, first, last, @period_totals.size)
+  accumulated.above_is_within(@period_totals, first, last, @period_totals.size)
 }

@@ -22,16 +22,16 @@ proof fn Report.empty_range_is_zero(self, start: Moment, end: Moment) {
 
 // Periods that share no time with the samples' span hold nothing.
 proof fn Report.uncovered_is_zero(self, first: Int, last: Int) {
-  require 0 <= first <= last <= @totals.size
+  require 0 <= first <= last <= @period_totals.size
   require if @summary.ends is some(ends) {
     @borders[last] <= ends.first.at or ends.last.at <= @borders[first]
   }
 
-  claim amounts_in(@totals, first, last) == Amounts.zero()
-  claim every i in first..last { @totals[i].is_zero() }
+  claim amounts_in(@period_totals, first, last) == Amounts.zero()
+  claim every i in first..last { @period_totals[i].is_zero() }
 
-  prove every i in first..last { @totals[i].is_zero() } by {
-    @totals[i].amounts().no_time_is_nothing(@summary.rules.baseline.value())
+  prove every i in first..last { @period_totals[i].is_zero() } by {
+    @period_totals[i].amounts().no_time_is_nothing(@summary.rules.baseline.value())
   }
 }
 
@@ -65,7 +65,12 @@ proof fn Report.range_grows(self, before: Report, sample: Sample, start: Moment,
   claim @amounts_between(start, end)
     == before.amounts_between(start, end).plus(before.summary.next_share(sample, start, end))
 
-  before.growth_adds_up(@totals, sample, @borders.find(start) else 0, @borders.find(end) else 0)
+  before.growth_adds_up(
+    @period_totals,
+    sample,
+    @borders.find(start) else 0,
+    @borders.find(end) else 0,
+  )
 }
 
 internal proof fn Report.enclosing_range_is_all(self, start: Moment, end: Moment) {
@@ -76,21 +81,21 @@ internal proof fn Report.enclosing_range_is_all(self, start: Moment, end: Moment
   first = @borders.find(start) else 0
   last = @borders.find(end) else 0
   @uncovered_is_zero(0, first)
-  @uncovered_is_zero(last, @totals.size)
-  ranges_add_up(@totals, 0, first, last)
-  ranges_add_up(@totals, 0, last, @totals.size)
+  @uncovered_is_zero(last, @period_totals.size)
+  ranges_add_up(@period_totals, 0, first, last)
+  ranges_add_up(@period_totals, 0, last, @period_totals.size)
 
   // No time is left for outside the borders, so no area is either.
-  @summary.amounts_outside(@totals).no_time_is_nothing(@summary.rules.baseline.value())
+  @summary.amounts_outside(@period_totals).no_time_is_nothing(@summary.rules.baseline.value())
 }
 
-proof fn ranges_add_up(totals: [Totals], first: Int, middle: Int, last: Int) {
-  require 0 <= first <= middle <= last <= totals.size
+proof fn ranges_add_up(parts: [Totals], first: Int, middle: Int, last: Int) {
+  require 0 <= first <= middle <= last <= parts.size
 
-  claim amounts_in(totals, first, middle).plus(amounts_in(totals, middle, last))
-    == amounts_in(totals, first, last)
+  claim amounts_in(parts, first, middle).plus(amounts_in(parts, middle, last))
+    == amounts_in(parts, first, last)
 
-  if middle < last { ranges_add_up(totals, first, middle, last - 1) }
+  if middle < last { ranges_add_up(parts, first, middle, last - 1) }
 }
 
 internal proof fn Report.empty_tail_adds_nothing(self, tail: Report) {
@@ -99,7 +104,7 @@ internal proof fn Report.empty_tail_adds_nothing(self, tail: Report) {
 
   claim @is_sequence_of(self, tail)
 
-  tail.uncovered_is_zero(0, tail.totals.size)
+  tail.uncovered_is_zero(0, tail.period_totals.size)
 }
 
 // A sample that goes to both the one pass and the tail keeps the first a sequence of the second.
@@ -123,7 +128,7 @@ internal proof fn Report.stays_a_sequence(
   @summary.stays_a_sequence(
     before.summary, head.summary, tail.summary, tail_before.summary, ours.last,
   )
-  prove head.joins_into(@totals, tail)
+  prove head.joins_into(@period_totals, tail)
 }
 
 proof fn Summary.stays_a_sequence(
@@ -155,8 +160,8 @@ internal proof fn Report.sequence_is_unique(self, other: Report, head: Report, t
   claim self == other
 
   @summary.sequence_is_unique(other.summary, head.summary, tail.summary)
-  prove every i, period in @totals { period == other.totals[i] } by {
-    period.equals_by_amounts(other.totals[i])
+  prove every i, period in @period_totals { period == other.period_totals[i] } by {
+    period.equals_by_amounts(other.period_totals[i])
   }
 
   if @overrun is :known(ours) and other.overrun is :known(theirs) { ours.equals_by_amounts(theirs) }
@@ -176,7 +181,7 @@ internal proof fn Report.stays_between(
   claim @is_between(low, high)
 
   ends = @summary.ends else return
-  prove every i, period in @totals { period.amounts().is_between(low, high) } by {
+  prove every i, period in @period_totals { period.amounts().is_between(low, high) } by {
     share = before.summary.next_share(ends.last, @borders[i], @borders[i + 1])
     if before.summary.ends is some(earlier) {
       @summary.rules.share_is_between(
@@ -189,8 +194,8 @@ internal proof fn Report.stays_between(
       )
     }
 
-    prove period.amounts() == before.totals[i].amounts().plus(share)
-    before.totals[i].amounts().sum_is_between(share, low, high)
+    prove period.amounts() == before.period_totals[i].amounts().plus(share)
+    before.period_totals[i].amounts().sum_is_between(share, low, high)
   }
 }
 
