@@ -295,7 +295,8 @@ internal spec fn Summary.precedes(self, other: Summary) -> Bool {
 
 // Whether the latest level, and the mean of those so far, are between these numbers of units.
 internal spec fn Summary.is_between(self, low: Int, high: Int) -> Bool {
-  @totals.amounts().is_between(low, high)
+  time = 2 * @totals.covered.micros()
+  low * time <= @totals.doubled_area.value() <= high * time
     and if @ends is some(ends) { low <= ends.last.level.value() <= high } else { true }
 }
 

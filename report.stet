@@ -247,8 +247,6 @@ fn Report.followed_by(self, later: Report) -> Report {
     return self
   }
 
-  proof accumulated.time_is_within(@period_totals, 0, 0, @period_totals.size)
-  proof accumulated.time_is_within(later.period_totals, 0, 0, later.period_totals.size)
   var period_totals =
     List.filled_by(@period_totals.size, i => @period_totals[i].plus(later.period_totals[i]))
   var overrun = @overrun.plus(later.overrun)

@@ -65,19 +65,33 @@ internal fn Totals.checked(
   claim if result is some(checked) { checked == totals }
   claim (result is not none) == totals.amounts().is_possible(baseline.value())
 
-  doubled_time = 2 * covered.micros()
-  if covered < 0s or not fixed.fits(doubled_area, doubled_time) { return none }
+  unchecked = Totals { covered, doubled_area, doubled_area_above }
+  if unchecked.is_possible(baseline) { unchecked } else { none }
+}
+
+fn Totals.is_possible(self, baseline: Integer) -> Bool {
+  claim result == @amounts().is_possible(baseline.value())
+
+  doubled_time = 2 * @covered.micros()
+  if @covered < 0s or @doubled_area_above.sign() < 0 { return false }
+  if not fixed.fits(@doubled_area, doubled_time) { return false }
 
   // There's least above the baseline if the level is steady,
-  net_above = doubled_area.sub(baseline.mul_int(doubled_time))
-  if doubled_area_above.sign() < 0 or doubled_area_above.compare(net_above) < 0 { return none }
+  net_above = @doubled_area.sub(baseline.mul_int(doubled_time))
+  if @doubled_area_above.compare(net_above) < 0 { return false }
 
   // and most if it's only ever the highest F64 or the lowest.
   largest = fixed.from_largest_float()
-  area_above_lowest = doubled_area.add(largest.mul_int(doubled_time))
-  scaled_above = doubled_area_above.mul(largest).mul_int(2)
-  if scaled_above.compare(largest.sub(baseline).mul(area_above_lowest)) > 0 { return none }
-  Totals { covered, doubled_area, doubled_area_above }
+  area_above_lowest = @doubled_area.add(largest.mul_int(doubled_time))
+  scaled_above = @doubled_area_above.mul(largest).mul_int(2)
+  limit = largest.sub(baseline).mul(area_above_lowest)
+
+  // The prover is slow to multiply these out by itself.
+  spec amounts = @amounts()
+  prove scaled_above.value() == 2 * fixed.largest() * amounts.above
+  prove limit.value()
+    == (fixed.largest() - baseline.value()) * (amounts.area + 2 * fixed.largest() * amounts.time)
+  scaled_above.compare(limit) <= 0
 }
 
 // Whether finite levels could give these totals, in no more than this much time.
@@ -86,8 +100,7 @@ internal fn Totals.fits_in(self, time: Duration, baseline: Integer) -> Bool {
 
   claim result == (@covered <= time and @amounts().is_possible(baseline.value()))
 
-  @covered <= time
-    and Totals.checked(@covered, @doubled_area, @doubled_area_above, baseline) is not none
+  @covered <= time and @is_possible(baseline)
 }
 
 internal fn Totals.of_segment(segment: Segment, baseline: Integer) -> Totals {
