@@ -181,22 +181,6 @@ fn Summary.time_after(self, border: Moment) -> Duration {
   if @span() is some(span) { @time_within(border, span.end) } else { 0s }
 }
 
-spec fn SavedReport.describes(self, report: Report) -> Bool {
-  @summary.describes(report.summary)
-    and are_times_of(@borders_us, report.borders)
-    and (if @overrun is some(saved) {
-      report.overrun is :known(found) and saved.describes(found)
-    } else {
-      true
-    })
-    and @periods.size == report.period_totals.size
-    and every i, period in @periods { period.describes(report.period_totals[i]) }
-}
-
-spec fn are_times_of(micros: [Int], borders: [Moment]) -> Bool {
-  micros.size == borders.size and every i, border in borders { micros[i] == border.micros() }
-}
-
 // None of the reader's checks refuses a real report, and nothing is lost on the way.
 internal proof fn Report.reads_back(self) {
   claim Report.from_stand_in(@stand_in()) == self

@@ -1,14 +1,6 @@
 // Why an extended report is the one that would have had all its borders from the start.
 part of gauge
 
-// Whether the period up to one further border has all of the span that's after the old periods.
-spec fn Report.holds_overrun(self, further: [Moment], position: Int) -> Bool {
-  ends = @summary.ends else return false
-  0 <= position < further.size
-    and (position == 0 or further[position - 1] <= ends.first.at)
-    and ends.last.at <= further[position]
-}
-
 // The new periods are empty, except that the one at `filled` has what was after the old ones.
 proof fn Report.extension_is_cut(
   self,

@@ -1,4 +1,4 @@
-// The claims about a report are written in terms of these definitions, which are never compiled.
+// The terms that the claims in report.stet are written in.
 part of gauge
 
 spec fn are_borders(borders: [Moment]) -> Bool {
@@ -73,53 +73,8 @@ spec fn Report.amounts_before(self) -> Amounts {
   @summary.amounts_outside(@period_totals).minus(@overrun.amounts())
 }
 
-spec fn overlap(start: Moment, end: Moment, from: Moment, to: Moment) -> Int {
-  max(min(end.micros(), to.micros()) - max(start.micros(), from.micros()), 0)
-}
-
 internal spec fn Summary.is_enclosed(self, start: Moment, end: Moment) -> Bool {
   if @ends is some(ends) { start <= ends.first.at and ends.last.at <= end } else { true }
-}
-
-// The part of the gap between two samples that lies from start to end.
-spec fn Rules.share_of(self, from: Sample, to: Sample, start: Moment, end: Moment) -> Amounts {
-  opaque
-
-  claim if from.at <= to.at and start <= end {
-    0 <= result.time <= overlap(start, end, from.at, to.at)
-      and (result == Amounts.zero() or (from.at < end and start < to.at))
-  }
-
-  // Too long a gap has no share anywhere. Any other has that of its line, cut where it stands.
-  claim if from.at <= to.at and start <= end {
-    if @max_silence is some(limit) and to.at - from.at > limit {
-      result == Amounts.zero()
-    } else {
-      @line_between(from, to)
-        .is_accurate(result, cut_at(start, from, to), cut_at(end, from, to), @baseline.value())
-    }
-  } by {
-    @line_between(from, to)
-      .piece_is_accurate(cut_at(start, from, to), cut_at(end, from, to), @baseline.value())
-  }
-
-  line = @line_between(from, to)
-  if @max_silence is some(limit) and line.length > limit.micros() { return Amounts.zero() }
-  line.piece(cut_at(start, from, to), cut_at(end, from, to), @baseline.value())
-}
-
-spec fn Rules.all_of(self, from: Sample, to: Sample) -> Amounts {
-  @share_of(from, to, from.at, to.at)
-}
-
-spec fn Rules.line_between(self, from: Sample, to: Sample) -> Line {
-  end = if @shape == :held { from.level } else { to.level }
-  Line { from: from.level.value(), to: end.value(), length: to.at.micros() - from.at.micros() }
-}
-
-// How much of the gap between two samples is before this time.
-spec fn cut_at(at: Moment, from: Sample, to: Sample) -> Int {
-  max(min(at.micros(), to.at.micros()) - from.at.micros(), 0)
 }
 
 // What a next sample would add to the time from start to end.
@@ -193,38 +148,6 @@ spec fn Report.overrun_joins_into(self, overrun: Overrun, tail: Report) -> Bool 
   between = @summary.share_after(tail.summary.first_sample(), @borders[@period_totals.size])
   overrun is :known(joined)
     and joined.amounts() == ours.amounts().plus(between).plus(theirs.amounts())
-}
-
-// Whether these borders strictly increase from the report's last one.
-spec fn Report.can_be_followed_by(self, further: [Moment]) -> Bool {
-  every j, border in further {
-    @borders[@period_totals.size] < border and every i in 0..j { further[i] < border }
-  }
-}
-
-// Whether some time after the last border is covered, if that's known.
-internal spec fn Report.has_overrun(self) -> Bool? {
-  if @overrun is :known(totals) { some(totals.covered > 0s) } else { none }
-}
-
-internal spec fn Report.is_too_late_for(self, further: [Moment]) -> Bool {
-  ends = @summary.ends else return false
-  has_overrun = @has_overrun() else return further.size > 0
-  has_overrun and any border in further { ends.first.at < border < ends.last.at }
-}
-
-// Whether this has the summary and the periods of `before`, and then these further borders. What
-// was after the old last border is now in the new periods, or after them.
-internal spec fn Report.extends(self, before: Report, further: [Moment]) -> Bool {
-  added = amounts_in(@period_totals, before.period_totals.size, @period_totals.size)
-  @summary == before.summary
-    and @borders == before.borders + further
-    and (every i, period in before.period_totals { @period_totals[i] == period })
-    and if before.overrun is :known(whole) {
-      @overrun is :known(rest) and whole.amounts() == added.plus(rest.amounts())
-    } else {
-      @overrun is :unknown
-    }
 }
 
 // Whether these periods run from each border to the next.
