@@ -6,7 +6,7 @@ must not panic
 
 part report, extend, saved, saved_report
 part terms/gauge, terms/report, terms/extend, terms/saved, terms/saved_report
-part proofs/report, proofs/report_laws, proofs/extend
+part proofs/gauge, proofs/report, proofs/extend, proofs/saved, proofs/saved_report
 
 import big { Integer }
 import bytes { Bytes }
@@ -274,12 +274,4 @@ fn Rules.segment_between(self, from: Sample, to: Sample) -> Segment? {
     :held => Segment { from: from.level, to: from.level, length: gap }
     :sloping => Segment { from: from.level, to: to.level, length: gap }
   }
-}
-
-internal proof fn Summary.sequence_is_unique(self, other: Summary, head: Summary, tail: Summary) {
-  require @is_sequence_of(head, tail), other.is_sequence_of(head, tail)
-
-  claim self == other
-
-  @totals.equals_by_amounts(other.totals)
 }

@@ -109,26 +109,6 @@ internal proof fn Report.goes_on_extending(
   }
 }
 
-proof fn Summary.shares_after_add_up(self, next: Sample, start: Moment, end: Moment) {
-  require start <= end, not @ends_after(next.at)
-
-  claim @next_share(next, start, end).plus(@share_after(next, end)) == @share_after(next, start)
-}
-
-proof fn Summary.continuation_is_unique(self, other: Summary, before: Summary, sample: Sample) {
-  require not before.ends_after(sample.at), @continues(before, sample.at, sample.level)
-  require other.continues(before, sample.at, sample.level)
-
-  claim self == other
-
-  if before.ends is some(ends) {
-    @rules.gain_is_all(before.totals, @totals, ends.last, sample)
-    @rules.gain_is_all(before.totals, other.totals, ends.last, sample)
-  }
-
-  @totals.equals_by_amounts(other.totals)
-}
-
 // Unless it's too late, a report's own rules leave only one way to fill the new periods.
 internal proof fn Report.extension_is_unique(
   self,
