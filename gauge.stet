@@ -12,9 +12,9 @@ import big { Integer }
 import bytes { Bytes }
 import json { Json }
 import ./fixed
-import ./line { Amounts, Line }
+import ./line { Line }
 import ./segment { Segment, is_doubled_area_above_zero }
-import ./totals as accumulated { amounts_in }
+import ./totals as accumulated { Amounts, amounts_in }
 
 pub type Totals = accumulated.Totals
 pub type TimeUnit = accumulated.TimeUnit

@@ -4,40 +4,7 @@ part proofs/cuts
 
 import ./fixed
 import ./segment { is_doubled_area_above_zero }
-
-// Totals in a proof's own numbers, which have no limits. The areas are doubled, as they are there.
-pub spec data Amounts { time: Int, area: Int, above: Int }
-
-pub spec fn Amounts.zero() -> Amounts { Amounts { time: 0, area: 0, above: 0 } }
-
-pub spec fn Amounts.plus(self, other: Amounts) -> Amounts {
-  Amounts { time: @time + other.time, area: @area + other.area, above: @above + other.above }
-}
-
-pub spec fn Amounts.minus(self, other: Amounts) -> Amounts {
-  Amounts { time: @time - other.time, area: @area - other.area, above: @above - other.above }
-}
-
-// Whether the mean level is between these two.
-pub spec fn Amounts.is_between(self, low: Int, high: Int) -> Bool {
-  2 * low * @time <= @area <= 2 * high * @time
-}
-
-// Whether finite levels could give these. Every set of totals keeps to these limits.
-pub spec fn Amounts.is_possible(self, baseline: Int) -> Bool {
-  opaque
-
-  claim if result { @time >= 0 and @above >= 0 }
-  claim if result and fixed.is_in_range(baseline) { fixed.is_quotient_in_range(@above, 4 * @time) }
-
-  // There's least above the baseline if the level is steady, and most if it's only ever the highest
-  // F64 or the lowest.
-  largest = fixed.largest()
-  @time >= 0
-    and @is_between(-largest, largest)
-    and @above >= max(@area - 2 * baseline * @time, 0)
-    and 2 * largest * @above <= (largest - baseline) * (@area + 2 * largest * @time)
-}
+import ./totals { Amounts }
 
 pub spec data Line { from: Int, to: Int, length: Int }
 

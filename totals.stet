@@ -1,7 +1,9 @@
 // What has been accumulated beneath a series of levels, and the answers that are read from it.
+
+part terms/totals, proofs/totals
+
 import big { Integer }
 import ./fixed
-import ./line { Amounts }
 import ./segment { Segment }
 
 // The length of time that an area is counted in. With 1h, levels in kW give an area in kWh.
@@ -181,49 +183,4 @@ internal fn Totals.sum_of(parts: [Totals], first: Int, last: Int) -> Totals {
   }
 
   sum
-}
-
-internal spec fn amounts_in(parts: [Totals], first: Int, last: Int) -> Amounts {
-  decreases last - first
-
-  if not 0 <= first < last <= parts.size { return Amounts.zero() }
-  amounts_in(parts, first, last - 1).plus(parts[last - 1].amounts())
-}
-
-internal proof fn time_is_within(parts: [Totals], first: Int, last: Int, size: Int) {
-  require 0 <= first <= last <= size <= parts.size, every part in parts { part.covered >= 0s }
-
-  claim 0 <= amounts_in(parts, first, last).time <= amounts_in(parts, 0, size).time
-
-  if size > 0 {
-    time_is_within(parts, min(first, size - 1), min(last, size - 1), size - 1)
-  }
-}
-
-internal proof fn above_is_within(parts: [Totals], first: Int, last: Int, size: Int) {
-  require 0 <= first <= last <= size <= parts.size
-  require every part in parts { part.amounts().above >= 0 }
-
-  claim 0 <= amounts_in(parts, first, last).above <= amounts_in(parts, 0, size).above
-
-  if size > 0 {
-    above_is_within(parts, min(first, size - 1), min(last, size - 1), size - 1)
-  }
-}
-
-internal spec fn Totals.amounts(self) -> Amounts {
-  Amounts {
-    time: @covered.micros(),
-    area: @doubled_area.value(),
-    above: @doubled_area_above.value(),
-  }
-}
-
-internal spec fn Totals.is_zero(self) -> Bool { @amounts() == Amounts.zero() }
-
-internal proof fn Totals.equals_by_amounts(self, other: Totals) {
-  claim (self == other) == (@amounts() == other.amounts())
-
-  @doubled_area.equals_by_value(other.doubled_area)
-  @doubled_area_above.equals_by_value(other.doubled_area_above)
 }

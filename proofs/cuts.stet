@@ -1,24 +1,6 @@
 // Why a piece of a line has totals that its levels could give, though its areas are rounded.
 part of line
 
-pub proof fn Amounts.sum_is_possible(self, other: Amounts, baseline: Int) {
-  require @is_possible(baseline), other.is_possible(baseline)
-
-  claim @plus(other).is_possible(baseline)
-}
-
-pub proof fn Amounts.sum_is_between(self, other: Amounts, low: Int, high: Int) {
-  require @is_between(low, high), other.is_between(low, high)
-
-  claim @plus(other).is_between(low, high)
-}
-
-pub proof fn Amounts.no_time_is_nothing(self, baseline: Int) {
-  require @is_possible(baseline), @time == 0
-
-  claim self == Amounts.zero()
-}
-
 pub proof fn Line.whole_is_exact(self, above: Int, baseline: Int) {
   require @length >= 0, is_doubled_area_above_zero(above, @from - baseline, @to - baseline, @length)
 
@@ -150,17 +132,6 @@ pub proof fn Line.piece_is_possible(self, start: Int, end: Int, baseline: Int) {
   piece.bounded_is_possible(min(@from, @to), max(@from, @to), baseline)
 }
 
-// Whether these are all above the baseline, or all below it, or have a triangle's worth each side.
-spec fn Amounts.is_bounded(self, low: Int, high: Int, baseline: Int) -> Bool {
-  below = @above - (@area - 2 * baseline * @time)
-  @is_between(low, high)
-    and @above >= 0
-    and below >= 0
-    and (@above == 0
-      or below == 0
-      or (@above <= (high - baseline) * @time and below <= (baseline - low) * @time))
-}
-
 proof fn Line.fall_is_bounded(self, start: Int, end: Int, baseline: Int) {
   spec piece = @piece(start, end, baseline)
 
@@ -232,12 +203,4 @@ proof fn Line.compare_with_peak(self, cut: Int, baseline: Int, peak: Int, bound:
   scale = fall * @length
   square_is_positive(side)
   keeps_sign(peak - net, side * side, 1, scale)
-}
-
-proof fn Amounts.bounded_is_possible(self, low: Int, high: Int, baseline: Int) {
-  require @time >= 0, low <= high, @is_bounded(low, high, baseline)
-
-  claim if fixed.is_in_range(baseline) and fixed.is_in_range(low) and fixed.is_in_range(high) {
-    @is_possible(baseline)
-  }
 }

@@ -38,33 +38,13 @@ proof fn Report.extension_is_cut(
   claim amounts_in(period_totals, size, period_totals.size)
     == if filled is none { Amounts.zero() } else { @overrun.amounts() }
 
-  equal_periods_add_up(period_totals, @period_totals, size)
-  ranges_add_up(period_totals, 0, size, period_totals.size)
+  accumulated.equal_periods_add_up(period_totals, @period_totals, size)
+  accumulated.ranges_add_up(period_totals, 0, size, period_totals.size)
   if filled is some(i) {
-    one_period_is_all(period_totals, size, size + i)
+    accumulated.one_period_is_all(period_totals, size, size + i)
   } else {
-    zeros_add_up(period_totals, size, period_totals.size)
+    accumulated.zeros_add_up(period_totals, size, period_totals.size)
   }
-}
-
-proof fn equal_periods_add_up(parts: [Totals], others: [Totals], last: Int) {
-  require 0 <= last <= min(parts.size, others.size), every i in 0..last { parts[i] == others[i] }
-
-  claim amounts_in(parts, 0, last) == amounts_in(others, 0, last)
-
-  if last > 0 { equal_periods_add_up(parts, others, last - 1) }
-}
-
-proof fn one_period_is_all(parts: [Totals], first: Int, only: Int) {
-  require 0 <= first <= only < parts.size
-  require every i in first..parts.size { i == only or parts[i].is_zero() }
-
-  claim amounts_in(parts, first, parts.size) == parts[only].amounts()
-
-  // There's nothing on either side of it.
-  zeros_add_up(parts, first, only)
-  zeros_add_up(parts, only + 1, parts.size)
-  ranges_add_up(parts, first, only + 1, parts.size)
 }
 
 internal proof fn Report.empty_one_extends(self, short: Report, further: [Moment]) {
@@ -142,7 +122,7 @@ proof fn Report.new_period_is_known(self, short: Report, further: [Moment], posi
 
   at = size + position
   baseline = @summary.rules.baseline.value()
-  ranges_add_up(@period_totals, size, at + 1, @period_totals.size)
+  accumulated.ranges_add_up(@period_totals, size, at + 1, @period_totals.size)
   if short.holds_overrun(further, position) {
     @uncovered_is_zero(at + 1, @period_totals.size)
     if position > 0 { @uncovered_is_zero(size, at) }

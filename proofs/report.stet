@@ -7,15 +7,7 @@ proof fn Summary.empty_is_cut(self, period_totals: [Totals], borders: [Moment]) 
 
   claim @is_cut_into(period_totals, borders) and @amounts_outside(period_totals) == Amounts.zero()
 
-  zeros_add_up(period_totals, 0, period_totals.size)
-}
-
-proof fn zeros_add_up(parts: [Totals], first: Int, last: Int) {
-  require 0 <= first <= last <= parts.size, every i in first..last { parts[i].is_zero() }
-
-  claim amounts_in(parts, first, last) == Amounts.zero()
-
-  if first < last { zeros_add_up(parts, first, last - 1) }
+  accumulated.zeros_add_up(period_totals, 0, period_totals.size)
 }
 
 proof fn Summary.stays_cut(
@@ -293,20 +285,11 @@ internal proof fn Report.enclosing_range_is_all(self, start: Moment, end: Moment
   last = @borders.find(end) else 0
   @uncovered_is_zero(0, first)
   @uncovered_is_zero(last, @period_totals.size)
-  ranges_add_up(@period_totals, 0, first, last)
-  ranges_add_up(@period_totals, 0, last, @period_totals.size)
+  accumulated.ranges_add_up(@period_totals, 0, first, last)
+  accumulated.ranges_add_up(@period_totals, 0, last, @period_totals.size)
 
   // No time is left for outside the borders, so no area is either.
   @summary.amounts_outside(@period_totals).no_time_is_nothing(@summary.rules.baseline.value())
-}
-
-proof fn ranges_add_up(parts: [Totals], first: Int, middle: Int, last: Int) {
-  require 0 <= first <= middle <= last <= parts.size
-
-  claim amounts_in(parts, first, middle).plus(amounts_in(parts, middle, last))
-    == amounts_in(parts, first, last)
-
-  if middle < last { ranges_add_up(parts, first, middle, last - 1) }
 }
 
 internal proof fn Report.empty_tail_adds_nothing(self, tail: Report) {
