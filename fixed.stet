@@ -3,7 +3,7 @@
 // Every finite F64 is a whole multiple of 2^-1074, so this package counts in units of that size.
 // Sums of them are exact, which is why it makes no difference where a series is cut and joined.
 
-part proofs/rounding, proofs/text
+part terms/fixed, proofs/fixed
 
 import big { Integer, Nat, power }
 
@@ -111,53 +111,4 @@ pub fn from_text(text: Str) -> Integer? {
   places = if power is some(digits) { try digits.to_int() } else { 0 }
   if not 0 <= places <= fraction_bits { return none }
   (try Integer.parse_decimal(numerator)).shl(fraction_bits - places)
-}
-
-// The exact value of an F64 in units, as IEEE 754 defines it from the bits. An infinity comes out
-// as 2^1024, which is what the standard counts it as when it rounds.
-pub spec fn units_of(number: F64) -> Int {
-  bits = Int(number.bits())
-  if bits < 1 << 63 { magnitude_of(bits) } else { -magnitude_of(bits - (1 << 63)) }
-}
-
-spec fn magnitude_of(bits: Int) -> Int {
-  exponent = bits / (1 << 52)
-  fraction = bits % (1 << 52)
-  if exponent == 0 { fraction } else { ((1 << 52) + fraction) * power(2, exponent - 1) }
-}
-
-pub spec fn largest() -> Int {
-  opaque
-
-  claim result > 0
-
-  largest_digits * power(2, largest_shift)
-}
-
-pub spec fn is_in_range(units: Int) -> Bool { -largest() <= units <= largest() }
-
-pub spec fn is_quotient_in_range(units: Int, divisor: Int) -> Bool {
-  -largest() * divisor <= units <= largest() * divisor
-}
-
-pub spec fn is_float(units: Int) -> Bool {
-  opaque
-  any number: F64 { number.is_finite() and units_of(number) == units }
-}
-
-// Whether no F64 is nearer to units / divisor than this one, whose last bit is 0 if there's a tie.
-pub spec fn is_nearest(number: F64, units: Int, divisor: Int) -> Bool {
-  opaque
-  error = distance(units_of(number) * divisor, units)
-  not number.is_nan() and every other: F64 {
-    if not other.is_nan() and units_of(other) != units_of(number) {
-      beats(error, distance(units_of(other) * divisor, units), Int(number.bits()))
-    }
-  }
-}
-
-spec fn distance(a: Int, b: Int) -> Int { max(a - b, b - a) }
-
-spec fn beats(error: Int, other_error: Int, bits: Int) -> Bool {
-  error < other_error or (error == other_error and bits % 2 == 0)
 }

@@ -4,6 +4,7 @@ pub module
 
 must not panic
 
+// A file's claims use the terms in terms/, and the lemmas in proofs/, that have the same file name.
 part report, extend, saved, saved_report
 part terms/gauge, terms/report, terms/extend, terms/saved, terms/saved_report
 part proofs/gauge, proofs/report, proofs/extend, proofs/saved, proofs/saved_report
@@ -12,8 +13,7 @@ import big { Integer }
 import bytes { Bytes }
 import json { Json }
 import ./fixed
-import ./line { Line }
-import ./segment { Segment, is_doubled_area_above_zero }
+import ./segment { Line, Segment, is_doubled_area_above_zero }
 import ./totals as accumulated { Amounts, amounts_in }
 
 pub type Totals = accumulated.Totals

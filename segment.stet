@@ -2,8 +2,12 @@
 //
 // Areas are doubled, so that a trapezoid's is a whole number. They're in fixed-point levels times
 // microseconds.
+
+part terms/segment, proofs/segment
+
 import big { Integer }
-import ./line { Line }
+import ./fixed
+import ./totals { Amounts }
 
 // A straight line from one level to another. A held level is a line that ends where it starts.
 pub data Segment { from: read Integer, to: read Integer, length: Duration } where length >= 0s
@@ -69,24 +73,4 @@ pub fn Segment.doubled_area_above_until(self, cut: Duration, baseline: Integer) 
   }
 
   @doubled_area_until(cut).sub(baseline.mul_int(2 * cut.micros()))
-}
-
-pub spec fn Segment.line(self) -> Line {
-  Line { from: @from.value(), to: @to.value(), length: @length.micros() }
-}
-
-// Whether this is twice the area above zero of a line from start to end, rounded down.
-pub spec fn is_doubled_area_above_zero(area: Int, start: Int, end: Int, length: Int) -> Bool {
-  if start <= 0 and end <= 0 { return area == 0 }
-  if start >= 0 and end >= 0 { return area == (start + end) * length }
-  (height, depth) = if start > 0 { (start, -end) } else { (end, -start) }
-  area * (height + depth) <= height * height * length < (area + 1) * (height + depth)
-}
-
-proof fn triangle_is_bounded(area: Int, height: Int, depth: Int, length: Int) {
-  require height > 0, depth > 0, length >= 0
-  require area * (height + depth) <= height * height * length < (area + 1) * (height + depth)
-
-  claim area >= 0 and area >= (height - depth) * length
-  claim area <= height * length
 }

@@ -1,10 +1,5 @@
-// The terms that claims use for the pieces of a segment. Nothing here is compiled.
-
-part proofs/cuts
-
-import ./fixed
-import ./segment { is_doubled_area_above_zero }
-import ./totals { Amounts }
+// The terms that the claims in segment.stet are written in.
+part of segment
 
 pub spec data Line { from: Int, to: Int, length: Int }
 
@@ -64,4 +59,16 @@ pub spec fn Line.is_accurate(self, piece: Amounts, start: Int, end: Int, baselin
 spec fn is_within_one(number: Int, dividend: Int, divisor: Int) -> Bool {
   size = max(divisor, -divisor)
   -size < number * divisor - dividend < size
+}
+
+pub spec fn Segment.line(self) -> Line {
+  Line { from: @from.value(), to: @to.value(), length: @length.micros() }
+}
+
+// Whether this is twice the area above zero of a line from start to end, rounded down.
+pub spec fn is_doubled_area_above_zero(area: Int, start: Int, end: Int, length: Int) -> Bool {
+  if start <= 0 and end <= 0 { return area == 0 }
+  if start >= 0 and end >= 0 { return area == (start + end) * length }
+  (height, depth) = if start > 0 { (start, -end) } else { (end, -start) }
+  area * (height + depth) <= height * height * length < (area + 1) * (height + depth)
 }

@@ -4,29 +4,6 @@
 // F64 is further off than one of those.
 part of fixed
 
-spec fn are_nearest_bits(bits: Int, units: Int, divisor: Int) -> Bool {
-  every other in 0..=infinity_bits { other == bits or wins(bits, other, units, divisor) }
-}
-
-spec fn wins(bits: Int, other: Int, units: Int, divisor: Int) -> Bool {
-  error = distance(magnitude_of(bits) * divisor, units)
-  beats(error, distance(magnitude_of(other) * divisor, units), bits)
-}
-
-// Whether the quotient has 53 digits once it's shifted, or fewer if it needs no shift.
-spec fn is_shift_for(shift: Int, units: Int, divisor: Int) -> Bool {
-  step = divisor * power(2, shift)
-  shift >= 0 and 0 <= units < (1 << 53) * step and (shift == 0 or units >= (1 << 52) * step)
-}
-
-// The nearest whole number to units / step, or the even one if there's a tie.
-spec fn rounded(units: Int, step: Int) -> Int {
-  require step > 0
-
-  (floor, rest) = (units / step, units % step)
-  if 2 * rest > step or (2 * rest == step and floor % 2 == 1) { floor + 1 } else { floor }
-}
-
 proof fn shift_fits(units: Nat, divisor: Nat, shift: Int) {
   spec guess = max(units.bit_length() - divisor.bit_length() - 53, 0)
 
@@ -200,4 +177,54 @@ pub proof fn nearest_is_finite(number: F64, units: Int, divisor: Int) {
 
   nearest_keeps_order(number, units, divisor, F64.max_value())
   nearest_keeps_order(number, units, divisor, -F64.max_value())
+}
+
+// The lemmas below are why a number's text reads back.
+
+proof fn text_reads_back(text: Str, units: Integer, numerator: Integer, unused: Int) {
+  spec digits = signed_decimal(numerator.value())
+  spec places = fraction_bits - unused
+
+  require 0 <= unused <= fraction_bits, units.magnitude.value() % power(2, unused) == 0
+  require numerator == units.shr(unused)
+  require if places == 0 { text == digits } else { text == digits + "/2^" + signed_decimal(places) }
+
+  claim if is_quotient_in_range(units.value(), 1 << 62) { from_text(text) == units }
+
+  if not is_quotient_in_range(units.value(), 1 << 62) { return }
+  divides_exactly(units.value(), power(2, unused), numerator.value())
+  numerator.shl(unused).equals_by_value(units)
+
+  size = max(numerator.value(), -numerator.value())
+  range_is_short(size)
+  digits_are_few(size, 2200)
+  if places > 0 { is_cut(text, digits, signed_decimal(places)) }
+}
+
+proof fn divides_exactly(units: Int, step: Int, quotient: Int) {
+  require step > 0, max(units, -units) % step == 0
+  require quotient * step <= units < (quotient + 1) * step
+
+  claim quotient * step == units and max(quotient, -quotient) <= max(units, -units)
+}
+
+proof fn range_is_short(size: Int) {
+  require size <= largest() * (1 << 62)
+
+  claim size < power(2, 2200)
+}
+
+proof fn digits_are_few(number: Int, bits: Int) {
+  require bits >= 1, 0 <= number < power(2, bits)
+
+  claim decimal(number).size <= bits and every c in decimal(number) { c != '/' }
+
+  if number >= 10 { digits_are_few(number / 10, bits - 1) }
+}
+
+proof fn is_cut(text: Str, digits: [u8], rest: [u8]) {
+  require text == digits + "/2^" + rest, every c in digits { c != '/' }
+
+  claim text.cut_text("/2^").0 == digits
+  claim text.cut_text("/2^").1 is some(after) and after == rest
 }

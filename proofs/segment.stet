@@ -1,5 +1,5 @@
 // Why a piece of a line has totals that its levels could give, though its areas are rounded.
-part of line
+part of segment
 
 pub proof fn Line.whole_is_exact(self, above: Int, baseline: Int) {
   require @length >= 0, is_doubled_area_above_zero(above, @from - baseline, @to - baseline, @length)
@@ -203,4 +203,12 @@ proof fn Line.compare_with_peak(self, cut: Int, baseline: Int, peak: Int, bound:
   scale = fall * @length
   square_is_positive(side)
   keeps_sign(peak - net, side * side, 1, scale)
+}
+
+proof fn triangle_is_bounded(area: Int, height: Int, depth: Int, length: Int) {
+  require height > 0, depth > 0, length >= 0
+  require area * (height + depth) <= height * height * length < (area + 1) * (height + depth)
+
+  claim area >= 0 and area >= (height - depth) * length
+  claim area <= height * length
 }
