@@ -1,7 +1,5 @@
 import gauge { RangeError, Settings }
-import ./helpers { report_of, time }
-
-const queue: List<(Moment, F64)> = [(time(8, 30), 4.0), (time(9, 45), 20.0), (time(11, 30), 0.0)]
+import ./helpers { queue, report_of, time }
 
 test "the totals between two borders are those of the periods between them" {
   report = report_of(queue, Settings { baseline: 10.0 })

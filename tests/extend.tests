@@ -1,11 +1,11 @@
-import bytes
-import codec
 import gauge { BordersError, Report, Settings, Shape, TooLate }
 import json
-import ./helpers { averages, covered_times, first_hour, morning, report_of, time }
+import ./helpers {
+  averages, covered_times, first_hour, morning, queue, read_each_way, report_of, stored_each_way,
+  straddling, time,
+}
 
 const above_ten = Settings { baseline: 10.0 }
-const queue: List<(Moment, F64)> = [(time(8, 30), 4.0), (time(9, 45), 20.0), (time(11, 30), 0.0)]
 
 test "the next gap is shared among old and new periods" {
   var report = report_of(queue[..2], above_ten, first_hour)
@@ -83,11 +83,6 @@ test "an extended report joins one that was made with the same borders" {
   early.extend([time(11)])
   periods = each(early.join(late), late.join(early)).periods()
   expect covered_times(periods) == [60m, 30m] and averages(periods) == [4.0, 4.0]
-}
-
-fn stored_each_way(report: Report) -> Report {
-  from_bytes = bytes.try_decode<Report>(bytes.encode(report)) else panic("it was just written")
-  each(json.decode<Report>(json.encode(report)), from_bytes)
 }
 
 test "a report can be stored before and after it's extended" {
@@ -169,12 +164,6 @@ test "it isn't too late where the new periods' totals are known, even after a jo
   report.extend(morning[2..])
   expect report == report_of(samples, settings)
 }
-
-const straddling: List<(Moment, F64)> = [
-  (time(8, 30), 4.0),
-  (time(9, 45), 20.0),
-  (time(10, 30), 0.0),
-]
 
 // Takes a report of those samples for the first hour.
 fn expect_to_go_on(begun: Report) {
@@ -280,11 +269,6 @@ const hex_of_three = "838e0eb75798e1a1030e081a0acdfe4b35373630303030303030304b35
   + "3630303030303030301b00a493d6880e081a0ae544ba75c090f8bb89e7cdfe4c313434303030303030303030"
   + "4c313434303030303030303030c00fa0e20000000000000000822245447c1c00f2e61f074134822245447c1c"
   + "003a0ecd084130e01c004827ad01eb0200c4308b070000000068c46108000000"
-
-fn read_each_way(text: Str, hex: Str) -> Report {
-  stored = codec.from_hex(hex) else panic("it's hex")
-  each(json.decode<Report>(text), bytes.try_decode<Report>(stored) else panic("it's a report"))
-}
 
 test "an earlier stored report with no sample after its last border goes on as a new one would" {
   var report = read_each_way(text_of_two, hex_of_two)

@@ -78,7 +78,7 @@ fn Level.exact(self) -> Fraction {
   }
 }
 
-fn summary_of(settings: Settings, readings: [Reading]) -> Summary {
+fn summary_of(readings: [Reading], settings: Settings) -> Summary {
   var summary = Summary.new(settings)
   for reading in readings {
     match reading.level {
@@ -102,7 +102,7 @@ fn answers(totals: Totals, unit: TimeUnit) -> Answers {
   }
 }
 
-fn model(settings: Settings, readings: [Reading], unit: TimeUnit) -> Answers {
+fn model(readings: [Reading], settings: Settings, unit: TimeUnit) -> Answers {
   baseline = exactly(settings.baseline)
   var covered = 0s, area = whole(0), above = whole(0)
   for i in 1..readings.size {
@@ -132,12 +132,12 @@ test "any series gives the answers of exact fractions, even if it's cut, stored 
   pick: u8,
 ) {
   readings = unsorted.sorted_by(reading => reading.at.micros())
-  expected = model(settings, readings, unit)
-  expect answers(summary_of(settings, readings).totals, unit) == expected
+  expected = model(readings, settings, unit)
+  expect answers(summary_of(readings, settings).totals, unit) == expected
 
   cut = Int(pick) % (readings.size + 1)
-  stored = json.encode(summary_of(settings, readings[..cut]))
-  joined = json.decode<Summary>(stored).join(summary_of(settings, readings[cut..]))
+  stored = json.encode(summary_of(readings[..cut], settings))
+  joined = json.decode<Summary>(stored).join(summary_of(readings[cut..], settings))
   expect answers(joined.totals, unit) == expected
 }
 
@@ -149,8 +149,8 @@ test "the totals until now are those of the last level reported again" (
   readings = unsorted.sorted_by(reading => reading.at.micros())
   last = readings.last() else return
   now = last.at + silence * 1us
-  expect answers(summary_of(settings, readings).totals_until(now), 1s)
-    == model(settings, readings + [Reading { ..last, at: now }], 1s)
+  expect answers(summary_of(readings, settings).totals_until(now), 1s)
+    == model(readings + [Reading { ..last, at: now }], settings, 1s)
 }
 
 test "segments between extreme levels give the answers of exact fractions" {
@@ -165,7 +165,7 @@ test "segments between extreme levels give the answers of exact fractions" {
         Reading { at: start, level: :float(from) },
         Reading { at: end, level: :float(to) },
       ]
-      expect answers(summary_of(settings, readings).totals, 1us) == model(settings, readings, 1us)
+      expect answers(summary_of(readings, settings).totals, 1us) == model(readings, settings, 1us)
     }
   }
 }
@@ -180,14 +180,14 @@ fn record(edit report: Report, readings: [Reading]) {
   }
 }
 
-fn report_of(settings: Settings, readings: [Reading], borders: [Moment]) -> Report {
+fn report_of_readings(readings: [Reading], settings: Settings, borders: [Moment]) -> Report {
   var report = Report.new(settings, borders)
   record(edit report, readings)
   report
 }
 
 // Starts with one period, and adds each border only when a reading is about to need it.
-fn grown_report_of(settings: Settings, readings: [Reading], borders: [Moment]) -> Report {
+fn grown_report_of(readings: [Reading], settings: Settings, borders: [Moment]) -> Report {
   var report = Report.new(settings, borders[..2]), known = 2
   for reading in readings {
     while known < borders.size and borders[known - 1] < reading.at {
@@ -206,7 +206,7 @@ fn grown_report_of(settings: Settings, readings: [Reading], borders: [Moment]) -
 data Exact { covered: Duration, area: Fraction, above: Fraction }
 
 // Cuts each line where it stands at the start and the end, and rounds nothing.
-fn period_model(settings: Settings, readings: [Reading], start: Moment, end: Moment) -> Exact {
+fn period_model(readings: [Reading], settings: Settings, start: Moment, end: Moment) -> Exact {
   baseline = exactly(settings.baseline)
   var exact = Exact { covered: 0s, area: whole(0), above: whole(0) }
   for i in 1..readings.size {
@@ -244,12 +244,12 @@ fn error_of(doubled_area: Str, exact: Fraction) -> Fraction {
   Fraction { numerator, denominator: Integer.from_int(2).shl(places) }.minus(exact)
 }
 
-fn expect_exact_periods(settings: Settings, readings: [Reading], borders: [Moment]) {
+fn expect_exact_periods(readings: [Reading], settings: Settings, borders: [Moment]) {
   ten_to_323 = Integer.parse_decimal("1" + "0".repeat(323)) else panic("it's well formed")
-  report = report_of(settings, readings, borders)
-  expect grown_report_of(settings, readings, borders) == report
+  report = report_of_readings(readings, settings, borders)
+  expect grown_report_of(readings, settings, borders) == report
   for i, period in report.stand_in().periods {
-    exact = period_model(settings, readings, borders[i], borders[i + 1])
+    exact = period_model(readings, settings, borders[i], borders[i + 1])
     expect period.covered_us == exact.covered.micros()
     errors = [
       error_of(period.doubled_area, exact.area),
@@ -273,7 +273,7 @@ test "a period's areas are exact if it's held, and within 10^-323 if a slope is 
 ) {
   borders = as_borders(times)
   if borders.size < 2 { return }
-  expect_exact_periods(settings, unsorted.sorted_by(reading => reading.at.micros()), borders)
+  expect_exact_periods(unsorted.sorted_by(reading => reading.at.micros()), settings, borders)
 }
 
 test "cuts between extreme levels are that close to exact fractions too" {
@@ -288,7 +288,7 @@ test "cuts between extreme levels are that close to exact fractions too" {
         Reading { at: start, level: :float(from) },
         Reading { at: end, level: :float(to) },
       ]
-      expect_exact_periods(settings, readings, borders)
+      expect_exact_periods(readings, settings, borders)
     }
   }
 }
@@ -300,12 +300,12 @@ test "the totals between two borders don't depend on the other borders" (
 ) {
   readings = unsorted.sorted_by(reading => reading.at.micros())
   borders = as_borders([earliest, latest] + times)
-  report = report_of(settings, readings, borders)
-  expect report.summary == summary_of(settings, readings)
+  report = report_of_readings(readings, settings, borders)
+  expect report.summary == summary_of(readings, settings)
   expect report.totals_between(earliest, latest) == report.summary.totals
   for i, start in borders {
     for end in borders[i + 1..] {
-      alone = report_of(settings, readings, [start, end])
+      alone = report_of_readings(readings, settings, [start, end])
       expect report.totals_between(start, end) == alone.periods()[0].totals
     }
   }
@@ -320,8 +320,8 @@ test "a report as of now is one with its last level reported again" (
   readings = unsorted.filter(reading => reading.at <= now).sorted_by(reading => reading.at.micros())
   last = readings.last() else return
   borders = as_borders([earliest, latest] + times)
-  report = report_of(settings, readings, borders)
-  repeated = report_of(settings, readings + [Reading { ..last, at: now }], borders)
+  report = report_of_readings(readings, settings, borders)
+  repeated = report_of_readings(readings + [Reading { ..last, at: now }], settings, borders)
   expect report.periods_until(now) == repeated.periods()
   expect report.totals_between_until(earliest, latest, now) == report.summary.totals_until(now)
   for end in borders[1..] {

@@ -1,8 +1,7 @@
 import gauge { Report, ReportJoinError, Settings, Shape, Span }
-import ./helpers { covered_times, report_of, time }
+import ./helpers { covered_times, queue, report_of, time }
 
 const settings = Settings { baseline: 10.0 }
-const queue: List<(Moment, F64)> = [(time(8, 30), 4.0), (time(9, 45), 20.0), (time(11, 30), 0.0)]
 
 test "the stretch between two reports is shared among the periods that it crosses" {
   (early, late) = (report_of(queue[..2], settings), report_of(queue[2..], settings))

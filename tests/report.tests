@@ -1,9 +1,8 @@
 import gauge { BordersError, NotFinite, OutOfOrder, Report, Settings, Shape }
-import ./helpers { averages, covered_times, morning, report_of, time }
+import ./helpers { averages, covered_times, morning, queue, report_of, time }
 
 test "a held level carries across the borders" {
-  samples = [(time(8, 30), 4.0), (time(9, 45), 20.0), (time(11, 30), 0.0)]
-  report = report_of(samples, Settings { baseline: 10.0 })
+  report = report_of(queue, Settings { baseline: 10.0 })
   periods = report.periods()
   expect periods.map(period => (period.start, period.end))
     == [(time(9), time(10)), (time(10), time(11)), (time(11), time(12))]

@@ -2,7 +2,10 @@ import bytes
 import codec
 import gauge { Report, SavedReport, SavedTotals, Settings, Shape, Silence, TooLate }
 import json
-import ./helpers { averages, covered_times, earliest, first_hour, latest, morning, report_of, time }
+import ./helpers {
+  averages, covered_times, earliest, first_hour, latest, morning, read_each_way, report_of,
+  stored_each_way, straddling, time, try_read_each_way,
+}
 
 const strict = Settings { max_silence: 30m }
 
@@ -14,9 +17,7 @@ const samples: List<(Moment, F64)> = [
 ]
 
 test "a stored report can be read back and carried on" {
-  begun = report_of(samples[..2], strict)
-  from_bytes = bytes.try_decode<Report>(bytes.encode(begun)) else panic("it was just written")
-  var report = each(json.decode<Report>(json.encode(begun)), from_bytes)
+  var report = stored_each_way(report_of(samples[..2], strict))
   for (at, level) in samples[2..] { report.add(at, level) }
   expect report == report_of(samples, strict)
 }
@@ -48,9 +49,7 @@ test "a report's stored bytes are still read, unless they're cut short" {
 }
 
 test "a report that an earlier version stored can be extended" {
-  sample = codec.from_hex(stored_hex) else panic("it's hex")
-  from_bytes = bytes.try_decode<Report>(sample) else panic("it's a report")
-  var report = each(json.decode<Report>(stored), from_bytes)
+  var report = read_each_way(stored, stored_hex)
   report.extend([time(13)])
   expect report == report_of(samples, strict, morning + [time(13)])
 }
@@ -92,7 +91,6 @@ test "an empty report is stored with no overrun, and is only read with one that'
 }
 
 test "a report that has lost its overrun is still too late after a join with an empty one" {
-  straddling = [(time(8, 30), 4.0), (time(9, 45), 20.0), (time(10, 30), 0.0)]
   text = json.encode(report_of(straddling, borders: first_hour))
   lost = json.decode<Report>(text.cut_text(`,"overrun"`).0 + "}")
   empty = report_of([], borders: first_hour)
@@ -109,8 +107,7 @@ test "a report reads back exactly" (settings: Settings, steps: [(u32, F64)]) {
     if level.is_finite() { report.add(at, level) }
   }
 
-  expect json.decode<Report>(json.encode(report)) == report
-  expect bytes.try_decode<Report>(bytes.encode(report)) == report
+  expect stored_each_way(report) == report
 }
 
 test "a report of extreme levels reads back, however its cuts were rounded" {
@@ -138,9 +135,7 @@ test "a stored report that contradicts itself is refused" {
 }
 
 fn is_read(saved: SavedReport) -> Bool {
-  from_text = json.try_decode<Report>(json.encode(saved))
-  expect bytes.try_decode<Report>(bytes.encode(saved)) == from_text
-  from_text is not none
+  try_read_each_way(json.encode(saved), bytes.encode(saved)) is not none
 }
 
 test "bad borders are refused, and so are totals for the wrong number of periods" {
@@ -242,8 +237,7 @@ test "a period may have more area than its summary, if a level outside it is neg
   dipping = [(time(8, 30), -10.0), (time(9), 4.0), (time(10), 4.0)]
   report = report_of(dipping, borders: morning[..2])
   expect report.periods()[0].totals.area(1h) == 4.0 and report.summary.totals.area(1h) == -1.0
-  expect json.decode<Report>(json.encode(report)) == report
-  expect bytes.try_decode<Report>(bytes.encode(report)) == report
+  expect stored_each_way(report) == report
 }
 
 // Whether levels could give these doubled areas in this time, with a baseline of 0.
