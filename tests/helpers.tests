@@ -64,3 +64,14 @@ pub fn read_each_way(text: Str, hex: Str) -> Report {
 pub fn stored_each_way(report: Report) -> Report {
   try_read_each_way(json.encode(report), bytes.encode(report)) else panic("it was just written")
 }
+
+// Takes a report of the straddling samples for the first hour, and expects it to take a second.
+pub fn expect_to_go_on(begun: Report) {
+  var report = copy begun
+  report.extend([time(11)])
+  expect covered_times(report.periods()) == [60m, 30m] and averages(report.periods()) == [8.0, 20.0]
+
+  report.add(time(11), 0.0)
+  expect covered_times(report.periods()) == [60m, 60m] and averages(report.periods()) == [8.0, 10.0]
+  expect report == report_of(straddling + [(time(11), 0.0)], borders: morning[..3])
+}
