@@ -258,6 +258,8 @@ fn Summary.followed_by(self, later: Summary, gain: Totals) -> Summary {
   ours = @ends else return later
   theirs = later.ends else never
   totals = @totals.plus(gain).plus(later.totals)
+
+  // Each of the two sums keeps the totals possible.
   spec baseline = @rules.baseline.value()
   proof @totals.amounts().sum_is_possible(gain.amounts(), baseline)
   proof @totals.amounts().plus(gain.amounts()).sum_is_possible(later.totals.amounts(), baseline)

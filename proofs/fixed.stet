@@ -55,7 +55,6 @@ proof fn rounding_is_nearest(units: Int, divisor: Int, shift: Int) {
   claim are_nearest_bits(min(shift * (1 << 52) + digits, infinity_bits), units, divisor)
 
   floor = units / step
-  prove floor * step <= units < (floor + 1) * step
   bits_spell(shift, floor)
   below = shift * (1 << 52) + floor
   bits = shift * (1 << 52) + digits
@@ -138,7 +137,6 @@ pub proof fn float_comes_back(number: F64, units: Int) {
   prove every other: F64 {
     if other.is_finite() and units_of(other) == units { number.is_finite() }
   } by {
-    units_keep_order(number, other)
     units_keep_order(other, number)
   }
 }

@@ -18,11 +18,7 @@ proof fn SavedTotals.reads_back(self, totals: Totals, baseline: Integer) {
 
   claim if @totals(baseline) returns found { found == totals }
 
+  // Neither area has more digits than the reader takes.
   prove fixed.is_quotient_in_range(totals.doubled_area.value(), 1 << 62)
   prove fixed.is_quotient_in_range(totals.doubled_area_above.value(), 1 << 62)
-
-  if @totals(baseline) returns _ {
-    prove fixed.from_text(@doubled_area) == totals.doubled_area
-    prove fixed.from_text(@doubled_area_above) == totals.doubled_area_above
-  }
 }

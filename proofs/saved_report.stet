@@ -58,10 +58,12 @@ proof fn Report.one_side_has_nothing(self) {
       }
   }
 
+  // A side with no time has no area either, whether it's the one before the borders
   if @amounts_before().time == 0 {
     @amounts_before().no_time_is_nothing(@summary.rules.baseline.value())
   }
 
+  // or the one after them.
   if @overrun.amounts().time == 0 {
     @overrun.amounts().no_time_is_nothing(@summary.rules.baseline.value())
   }
